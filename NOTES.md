@@ -1,0 +1,17 @@
+# Notes
+
+## Open questions about the spec
+- **What becomes of the bits when a draw runs out?** SPEC.md only says that it's reported. Handing
+  them back would bias the next draw, since they're known to be bits that a draw couldn't finish on.
+  So they count as used, and only a repeat of the same request reads them again.
+- **Can no items be deranged?** Taken as yes, since no item keeps its position. Only a single item
+  is refused.
+
+## Rules that must always hold
+1. With fair, independent bits, every permitted outcome is exactly as likely as every other.
+2. I only get a permitted outcome: a number in my range, all of my items once each, nobody in their
+   old position after a derangement, and a subset of just the size that I asked for.
+3. The same bits and requests give me the same results and use as many bits, on any machine.
+4. If the bits run out I'm told, my items are as they were, and whatever I draw next is still fair.
+5. An impossible request is refused before any bits are used, and a possible one is never refused.
+6. No bit goes into two results, and the bits that I get back are the ones that no draw has read.
