@@ -1,0 +1,71 @@
+// A sequence of bits that's read from the front and can grow at the back.
+
+must not panic
+
+// The bits are packed eight to a byte, with the first in the highest place.
+pub type Tape { bytes: List<u8> = [], pub readonly size: Size = 0, pub readonly position: Size = 0 }
+  where position <= size, bytes.size == (size + 7) / 8
+
+pub fn Tape.new() -> Tape { Tape {} }
+
+// All the bits, including those that have been read.
+pub spec fn Tape.bits(self) -> [Bool] {
+  claim result.size == @size
+
+  range_list(0, @size).map(index => bit_of(@bytes[index / 8], index % 8))
+}
+
+// The bits that haven't been read.
+pub spec fn Tape.rest(self) -> [Bool] { @bits()[@position..] }
+
+// The bits that some bytes stand for.
+pub spec fn unpacked(bytes: [u8]) -> [Bool] {
+  range_list(0, 8 * bytes.size).map(index => bit_of(bytes[index / 8], index % 8))
+}
+
+type Place = Int where 0 <= it < 8
+
+fn bit_of(byte: u8, place: Place) -> Bool { (byte >> (7 - place)) & 1 == 1 }
+
+fn with_bit(byte: u8, place: Place, bit: Bool) -> u8 {
+  claim every other in 0..8 {
+    bit_of(result, other) == if other == place { bit } else { bit_of(byte, other) }
+  } by bits
+
+  mask = u8(1) << (7 - place)
+  if bit { byte | mask } else { byte & ~mask }
+}
+
+pub fn Tape.push(edit self, bit: Bool) {
+  claim @bits() == (old self).bits() + [bit] and @position == old @position
+
+  if @size % 8 == 0 { @bytes.push(0) }
+  @bytes[@size / 8] = with_bit(@bytes[@size / 8], @size % 8, bit)
+  @size += 1
+}
+
+pub fn Tape.push_bytes(edit self, bytes: [u8]) {
+  claim @bits() == (old self).bits() + unpacked(bytes) and @position == old @position
+
+  if @size % 8 == 0 {
+    @bytes.extend(bytes)
+    @size += 8 * bytes.size
+    return
+  }
+
+  for index in 0..8 * bytes.size { @push(bit_of(bytes[index / 8], index % 8)) }
+}
+
+// Returns the bits that haven't been read, without reading them.
+pub fn Tape.unread(self) -> List<Bool> {
+  claim result == @rest()
+
+  List.filled_by(@size - @position, offset => @get(@position + offset))
+}
+
+fn Tape.get(self, index: Size) -> Bool {
+  require index < @size
+  claim result == @bits()[index]
+
+  bit_of(@bytes[index / 8], index % 8)
+}
