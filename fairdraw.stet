@@ -5,7 +5,20 @@ pub module
 
 must not panic
 
+import ./core/draws
 import ./core/tape { Tape, unpacked }
+
+// Why a draw gave no result. All but the first are impossible requests, which use no bits.
+pub type Problem = out_of_bits | empty_range
+
+Problem is Shown {
+  fn text(self) -> Text {
+    match self {
+      :out_of_bits => "the random bits ran out before the draw was finished"
+      :empty_range => "the range has no numbers to draw from"
+    }
+  }
+}
 
 // A supply of random bits, which draws use up from the front. It can't be copied, since a copy
 // would put the same bits into two draws. To replay some draws, make another from the same bits.
@@ -55,4 +68,26 @@ pub fn Bits.into_unused(take self) -> List<Bool> {
   claim result == (old self).tape.bits()[(old self).used()..]
 
   @tape.unread()
+}
+
+// Draws a number from 0 to bound - 1.
+pub fn Bits.below(edit self, bound: Int) -> Int fails Problem {
+  claim if succeeds { 0 <= result < bound }
+  claim if bound < 1 { fails :empty_range and identical(self, old self) }
+  claim if bound >= 1 and fails { fails :out_of_bits and @remaining() == 0 }
+
+  if bound < 1 { fail :empty_range }
+  @between(0, bound - 1)
+}
+
+// Draws a number from low to high, including both.
+pub fn Bits.between(edit self, low: Int, high: Int) -> Int fails Problem {
+  claim if succeeds { low <= result <= high }
+  claim if low > high { fails :empty_range and identical(self, old self) }
+  claim if low <= high and fails { fails :out_of_bits and @remaining() == 0 }
+
+  if low > high { fail :empty_range }
+  count = i128(high) - i128(low) + 1
+  offset = draws.pick(edit @tape, count) else fail :out_of_bits
+  Int(i128(low) + offset)
 }

@@ -56,6 +56,16 @@ pub fn Tape.push_bytes(edit self, bytes: [u8]) {
   for index in 0..8 * bytes.size { @push(bit_of(bytes[index / 8], index % 8)) }
 }
 
+// Reads a bit, or returns none if there are no more.
+pub fn Tape.next(edit self) -> Bool? {
+  claim result == (old self).rest().first() and @bits() == (old self).bits()
+  claim @position == min(old @position + 1, @size)
+
+  if @position == @size { return none }
+  @position += 1
+  @get(@position - 1)
+}
+
 // Returns the bits that haven't been read, without reading them.
 pub fn Tape.unread(self) -> List<Bool> {
   claim result == @rest()

@@ -1,0 +1,29 @@
+// Tries every string of bits of some length, and counts how many give each outcome. The counts
+// have to be exactly equal at every length, so that a short supply is as fair as a long one.
+import fairdraw { Bits, Problem }
+
+// Counts the strings of this length that give each outcome, and leaves out those that run out.
+fn tally(length: Size, draw: fn(edit Bits) -> List<Int> fails Problem) -> Map<List<Int>, Int> {
+  var counts = Map<List<Int>, Int>()
+  for number in 0..1 << length {
+    var bits = Bits.from_bools(List.filled_by(length, place => (number >> place) & 1 == 1))
+    outcome = draw(edit bits) catch :out_of_bits { continue }
+    counts.increment(outcome)
+  }
+
+  counts
+}
+
+// Expects that no length up to the longest favors an outcome, and that the longest reaches them
+// all.
+fn expect_fair(outcomes: Int, longest: Size, draw: fn(edit Bits) -> List<Int> fails Problem) {
+  for length in 0..=longest {
+    counts = tally(length, draw).values()
+    expect counts.size == outcomes or (counts.is_empty() and length < longest)
+    expect counts.min() == counts.max()
+  }
+}
+
+test "every number below a bound is equally likely" {
+  for bound in 1..=33 { expect_fair(bound, 10, (edit bits) => [bits.below(bound)]) }
+}
