@@ -91,3 +91,14 @@ pub fn Bits.between(edit self, low: Int, high: Int) -> Int fails Problem {
   offset = draws.pick(edit @tape, count) else fail :out_of_bits
   Int(i128(low) + offset)
 }
+
+// Puts the items in a random order. If it fails, they're left as they were.
+pub fn Bits.shuffle<T>(edit self, edit items: [T]) fails Problem {
+  claim is_permutation(items, old items)
+  claim if fails {
+    fails :out_of_bits and @remaining() == 0 and identical(items, old items)
+  }
+
+  swaps = draws.shuffle_swaps(edit @tape, items.size) else fail :out_of_bits
+  draws.apply_swaps(edit items, swaps)
+}

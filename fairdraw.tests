@@ -62,3 +62,29 @@ test "bits that are always rejected run out, and give no answer" {
   expect bits.below(6) fails :out_of_bits
   expect bits.remaining() == 0
 }
+
+test "a shuffle, worked by hand" {
+  // 10 is 2 of 4, which swaps a and c. 01 is 1 of 3, which swaps b and a, and 1 swaps b and d.
+  var bits = Bits.from_bools(bools("10 01 1")), letters = ["a", "b", "c", "d"]
+  bits.shuffle(edit letters)
+  expect letters == ["c", "a", "d", "b"] and bits.used() == 5
+}
+
+test "shuffling fewer than two items needs no bits" {
+  var bits = Bits([]), items = List.filled(each(0, 1), 7)
+  expect bits.shuffle(edit items) succeeds
+}
+
+test "a shuffle that runs out leaves the items as they were" {
+  var bits = Bits.from_bools(bools("10 01")), items = [1, 2, 3, 4]
+  expect bits.shuffle(edit items) fails :out_of_bits
+  expect items == [1, 2, 3, 4]
+}
+
+unique type Ticket { number: Int }
+
+test "items needn't be copyable or comparable" {
+  var bits = Bits([0x80]), tickets = [Ticket { number: 1 }, Ticket { number: 2 }]
+  bits.shuffle(edit tickets)
+  expect tickets.map(ticket => ticket.number) == [2, 1]
+}

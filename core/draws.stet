@@ -33,3 +33,30 @@ pub fn pick(edit tape: Tape, count: Count) -> i128? {
     value = 2 * value + if bit { 1 } else { 0 }
   }
 }
+
+// Picks the swaps of a Fisher-Yates shuffle. The one at index i names the position, from i on,
+// whose item moves to i.
+pub fn shuffle_swaps(edit tape: Tape, size: Size) -> List<Int>? {
+  require size <= 1 << 48
+  claim tape.bits() == (old tape).bits() and tape.position >= old tape.position
+  claim if result is some(swaps) { are_swaps(swaps, size) } else { tape.position == tape.size }
+  claim terminates
+
+  var swaps = List<Int>()
+  for position in 0..size {
+    swaps.push(position + Int(try pick(edit tape, size - position)))
+  }
+
+  swaps
+}
+
+pub spec fn are_swaps(swaps: [Int], size: Int) -> Bool {
+  swaps.size == size and every position, other in swaps { position <= other < size }
+}
+
+pub fn apply_swaps<T>(edit items: [T], swaps: [Int]) {
+  proved require are_swaps(swaps, items.size)
+  claim is_permutation(items, old items)
+
+  for position, other in swaps { items.swap(position, other) }
+}

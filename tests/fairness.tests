@@ -27,3 +27,15 @@ fn expect_fair(outcomes: Int, longest: Size, draw: fn(edit Bits) -> List<Int> fa
 test "every number below a bound is equally likely" {
   for bound in 1..=33 { expect_fair(bound, 10, (edit bits) => [bits.below(bound)]) }
 }
+
+fn numbers(size: Size) -> List<Int> { List.filled_by(size, position => position) }
+
+test "every order is equally likely" {
+  for size, orders in [1, 1, 2, 6, 24, 120, 720] {
+    expect_fair(orders, 13, (edit bits) => {
+      var items = numbers(size)
+      bits.shuffle(edit items)
+      items
+    })
+  }
+}

@@ -1,5 +1,6 @@
 // Compares the package with a slow version that's written from README.md's account of each draw.
 import fairdraw { Bits }
+import random
 
 type Model { digits: Text, used: Int = 0 }
 type RanOut {}
@@ -22,16 +23,56 @@ fn Model.pick(edit self, count: i128) -> i128 {
   (power_remainder - distance + 2 * count) % count
 }
 
-test "integers agree with the model" (bytes: List<u8>, ends: List<(Int, Int)>) {
+fn Model.shuffle(edit self, size: Size) -> List<Int> {
+  var items = numbers(size)
+  for i in 0..size { items.swap(i, i + Int(@pick(size - i))) }
+  items
+}
+
+fn numbers(size: Size) -> List<Int> { List.filled_by(size, position => position) }
+
+type Few = Int where 0 <= it <= 20
+type Request = below(Int) | between(Int, Int) | shuffle(Few)
+
+// Returns none for a request that's impossible.
+fn Model.answer(edit self, request: Request) -> List<Int>? {
+  match request {
+    :below(bound) if bound >= 1 => [Int(@pick(bound))]
+    :between(low, high) if low <= high => [Int(low + @pick(i128(high) - low + 1))]
+    :shuffle(size) => @shuffle(size)
+    else => none
+  }
+}
+
+fn answer(edit bits: Bits, request: Request) -> List<Int> {
+  match request {
+    :below(bound) => [bits.below(bound)]
+    :between(low, high) => [bits.between(low, high)]
+    :shuffle(size) => {
+      var items = numbers(size)
+      bits.shuffle(edit items)
+      items
+    }
+  }
+}
+
+// Generated bytes are mostly few and small, so ordinary random ones follow them.
+test "draws agree with the model" (start: List<u8>, seed: u32, more: u8, requests: List<Request>) {
+  var generator = random.new(seed)
+  bytes = start + generator.bytes(more)
   var bits = Bits(bytes), model = Model.new(bytes)
-  for (a, b) in ends {
-    (low, high) = (min(a, b), max(a, b))
-    offset = model.pick(i128(high) - i128(low) + 1) catch _ {
-      expect bits.between(low, high) fails :out_of_bits
+  for request in requests {
+    expected = model.answer(request) catch _ {
+      expect answer(edit bits, request) fails :out_of_bits
       return
     }
 
-    expect i128(bits.between(low, high)) == i128(low) + offset
+    if expected is some(outcome) {
+      expect answer(edit bits, request) == outcome
+    } else {
+      expect answer(edit bits, request) fails :empty_range
+    }
+
     expect bits.used() == model.used
   }
 }
