@@ -6,16 +6,18 @@ pub module
 must not panic
 
 import ./core/draws
+import ./core/orders
 import ./core/tape { Tape, unpacked }
 
 // Why a draw gave no result. All but the first are impossible requests, which use no bits.
-pub type Problem = out_of_bits | empty_range
+pub type Problem = out_of_bits | empty_range | single_item
 
 Problem is Shown {
   fn text(self) -> Text {
     match self {
       :out_of_bits => "the random bits ran out before the draw was finished"
       :empty_range => "the range has no numbers to draw from"
+      :single_item => "a single item can't be deranged"
     }
   }
 }
@@ -100,5 +102,22 @@ pub fn Bits.shuffle<T>(edit self, edit items: [T]) fails Problem {
   }
 
   swaps = draws.shuffle_swaps(edit @tape, items.size) else fail :out_of_bits
-  draws.apply_swaps(edit items, swaps)
+  orders.apply_swaps(edit items, swaps)
+}
+
+// Puts the items in a random order in which none keeps its position. Equal items are told apart by
+// position, so they may trade places. If it fails, they're left as they were.
+pub fn Bits.derange<T>(edit self, edit items: [T]) fails Problem {
+  claim if succeeds {
+    any from: List<Int> { orders.is_derangement(items, old items, from) }
+  }
+
+  claim if fails { identical(items, old items) }
+  claim if items.size == 1 { fails :single_item and identical(self, old self) }
+  claim if items.size != 1 and fails { fails :out_of_bits and @remaining() == 0 }
+
+  if items.size == 1 { fail :single_item }
+  swaps = draws.derangement_swaps(edit @tape, items.size) else fail :out_of_bits
+  proof orders.swaps_derange(items, swaps)
+  orders.apply_swaps(edit items, swaps)
 }

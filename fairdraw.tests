@@ -88,3 +88,36 @@ test "items needn't be copyable or comparable" {
   bits.shuffle(edit tickets)
   expect tickets.map(ticket => ticket.number) == [2, 1]
 }
+
+test "a derangement, worked by hand" {
+  // 10 swaps a and c. Then 0 would leave b in place, so it starts again. 01 swaps a and b, and 1
+  // swaps a and c.
+  var bits = Bits.from_bools(bools("10 0 01 1")), letters = ["a", "b", "c"]
+  bits.derange(edit letters)
+  expect letters == ["b", "c", "a"] and bits.used() == 6
+}
+
+test "equal items can be deranged, and so can none at all" {
+  var bits = Bits([0x80]), twins = ["a", "a"], nobody = List<Text>()
+  expect bits.derange(edit twins) succeeds
+  expect bits.derange(edit nobody) succeeds
+  expect bits.used() == 1
+}
+
+test "deranging a single item is refused, with or without bits" {
+  var bits = Bits(List.filled(each(0, 4), u8(0x5a))), items = ["a"]
+  expect bits.derange(edit items) fails :single_item
+  expect bits.used() == 0
+}
+
+test "a derangement that runs out leaves the items as they were" {
+  var bits = Bits.from_bools(bools("10 0 01")), items = [1, 2, 3]
+  expect bits.derange(edit items) fails :out_of_bits
+  expect items == [1, 2, 3]
+}
+
+// Every try ends at its first pick, so this would take minutes if each one went over all the items.
+test "bits that are all zeros don't hold up a large derangement" {
+  var bits = Bits(List.filled(500_000, u8(0))), items = List.filled(1_000_000, u8(0))
+  expect bits.derange(edit items) fails :out_of_bits
+}

@@ -3,6 +3,7 @@
 
 must not panic
 
+import ./orders { are_swaps, move_everything }
 import ./tape { Tape }
 
 // A number of equally likely options. The widest range of Ints has 2^64.
@@ -12,6 +13,7 @@ pub type Count = i128 where 1 <= it <= 1 << 64
 pub fn pick(edit tape: Tape, count: Count) -> i128? {
   claim tape.bits() == (old tape).bits() and tape.position >= old tape.position
   claim if result is some(value) { 0 <= value < count } else { tape.position == tape.size }
+  claim if count > 1 and result is not none { tape.position > old tape.position }
   claim terminates
 
   // At the top of the loop, value is equally likely to be any number below range.
@@ -34,8 +36,7 @@ pub fn pick(edit tape: Tape, count: Count) -> i128? {
   }
 }
 
-// Picks the swaps of a Fisher-Yates shuffle. The one at index i names the position, from i on,
-// whose item moves to i.
+// Picks the swaps of a Fisher-Yates shuffle.
 pub fn shuffle_swaps(edit tape: Tape, size: Size) -> List<Int>? {
   require size <= 1 << 48
   claim tape.bits() == (old tape).bits() and tape.position >= old tape.position
@@ -50,13 +51,46 @@ pub fn shuffle_swaps(edit tape: Tape, size: Size) -> List<Int>? {
   swaps
 }
 
-pub spec fn are_swaps(swaps: [Int], size: Int) -> Bool {
-  swaps.size == size and every position, other in swaps { position <= other < size }
-}
+// Picks the swaps of a shuffle that moves every item. It starts again as soon as an item would stay
+// where it is, since picking again for that position alone would favor some derangements.
+pub fn derangement_swaps(edit tape: Tape, size: Size) -> List<Int>? {
+  require size != 1, size <= 1 << 48
+  claim tape.bits() == (old tape).bits() and tape.position >= old tape.position
+  claim if result is some(swaps) {
+    are_swaps(swaps, size) and move_everything(swaps)
+  } else {
+    tape.position == tape.size
+  }
 
-pub fn apply_swaps<T>(edit items: [T], swaps: [Int]) {
-  proved require are_swaps(swaps, items.size)
-  claim is_permutation(items, old items)
+  claim terminates
 
-  for position, other in swaps { items.swap(position, other) }
+  // An item stays at its own position until a swap names that position.
+  var swaps = List<Int>(), has_left = List.filled(size, false)
+  while swaps.size < size {
+    invariant swaps.size <= size and has_left.size == size
+    invariant every at, other in swaps { at <= other < size }
+    invariant every at in 0..size { has_left[at] == swaps.has(at) }
+    invariant move_everything(swaps)
+    decreases (tape.size - tape.position, if swaps.is_empty() { 0 } else { size + 1 - swaps.size })
+
+    position = swaps.size
+    other = position + Int(try pick(edit tape, size - position))
+    if other != position or has_left[position] {
+      swaps.push(other)
+      has_left[other] = true
+    } else {
+      // Only the marks that were set are cleared, so that a short try takes little time.
+      for done, named in swaps {
+        invariant every at in 0..size {
+          has_left[at] == (swaps.has(at) and not swaps[..done].has(at))
+        }
+
+        has_left[named] = false
+      }
+
+      swaps.clear()
+    }
+  }
+
+  swaps
 }

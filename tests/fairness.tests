@@ -39,3 +39,14 @@ test "every order is equally likely" {
     })
   }
 }
+
+test "every derangement is equally likely" {
+  for (size, derangements) in [(0, 1), (2, 1), (3, 2), (4, 9), (5, 44), (6, 265)] {
+    expect_fair(derangements, 14, (edit bits) => {
+      var items = numbers(size)
+      bits.derange(edit items)
+      expect numbers(size).all(position => items[position] != position)
+      items
+    })
+  }
+}

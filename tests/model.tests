@@ -29,10 +29,25 @@ fn Model.shuffle(edit self, size: Size) -> List<Int> {
   items
 }
 
+fn Model.derange(edit self, size: Size) -> List<Int> {
+  var items = numbers(size), i = 0
+  while i < size {
+    items.swap(i, i + Int(@pick(size - i)))
+    if items[i] == i {
+      items = numbers(size)
+      i = 0
+    } else {
+      i += 1
+    }
+  }
+
+  items
+}
+
 fn numbers(size: Size) -> List<Int> { List.filled_by(size, position => position) }
 
 type Few = Int where 0 <= it <= 20
-type Request = below(Int) | between(Int, Int) | shuffle(Few)
+type Request = below(Int) | between(Int, Int) | shuffle(Few) | derange(Few)
 
 // Returns none for a request that's impossible.
 fn Model.answer(edit self, request: Request) -> List<Int>? {
@@ -40,6 +55,7 @@ fn Model.answer(edit self, request: Request) -> List<Int>? {
     :below(bound) if bound >= 1 => [Int(@pick(bound))]
     :between(low, high) if low <= high => [Int(low + @pick(i128(high) - low + 1))]
     :shuffle(size) => @shuffle(size)
+    :derange(size) if size != 1 => @derange(size)
     else => none
   }
 }
@@ -51,6 +67,11 @@ fn answer(edit bits: Bits, request: Request) -> List<Int> {
     :shuffle(size) => {
       var items = numbers(size)
       bits.shuffle(edit items)
+      items
+    }
+    :derange(size) => {
+      var items = numbers(size)
+      bits.derange(edit items)
       items
     }
   }
@@ -70,7 +91,7 @@ test "draws agree with the model" (start: List<u8>, seed: u32, more: u8, request
     if expected is some(outcome) {
       expect answer(edit bits, request) == outcome
     } else {
-      expect answer(edit bits, request) fails :empty_range
+      expect answer(edit bits, request) fails :empty_range | :single_item
     }
 
     expect bits.used() == model.used
