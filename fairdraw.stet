@@ -10,7 +10,7 @@ import ./core/orders
 import ./core/tape { Tape, unpacked }
 
 // Why a draw gave no result. All but the first are impossible requests, which use no bits.
-pub type Problem = out_of_bits | empty_range | single_item
+pub type Problem = out_of_bits | empty_range | single_item | impossible_size
 
 Problem is Shown {
   fn text(self) -> Text {
@@ -18,6 +18,7 @@ Problem is Shown {
       :out_of_bits => "the random bits ran out before the draw was finished"
       :empty_range => "the range has no numbers to draw from"
       :single_item => "a single item can't be deranged"
+      :impossible_size => "a subset's size has to be from 0 to the number of items"
     }
   }
 }
@@ -120,4 +121,30 @@ pub fn Bits.derange<T>(edit self, edit items: [T]) fails Problem {
   swaps = draws.derangement_swaps(edit @tape, items.size) else fail :out_of_bits
   proof orders.swaps_derange(items, swaps)
   orders.apply_swaps(edit items, swaps)
+}
+
+// Draws count of the items, and returns copies of them in their original order.
+pub fn Bits.subset<T: Copy>(edit self, items: [T], count: Int) -> List<T> fails Problem {
+  claim if succeeds {
+    any positions: List<Int> {
+      draws.is_subset(positions, items.size, count)
+        and identical(result, positions.map(position => items[position]))
+    }
+  }
+
+  claim if not (0 <= count <= items.size) { fails :impossible_size and identical(self, old self) }
+  claim if 0 <= count <= items.size and fails { fails :out_of_bits and @remaining() == 0 }
+
+  @subset_positions(items.size, count).map(position => items[position])
+}
+
+// Draws count different numbers from 0 to population - 1, and returns them in rising order. They're
+// the positions that `subset` would draw, for items that are too many to load or can't be copied.
+pub fn Bits.subset_positions(edit self, population: Int, count: Int) -> List<Int> fails Problem {
+  claim if succeeds { draws.is_subset(result, population, count) }
+  claim if not (0 <= count <= population) { fails :impossible_size and identical(self, old self) }
+  claim if 0 <= count <= population and fails { fails :out_of_bits and @remaining() == 0 }
+
+  if not (0 <= count <= population) { fail :impossible_size }
+  draws.subset(edit @tape, population, count) else fail :out_of_bits
 }

@@ -121,3 +121,37 @@ test "bits that are all zeros don't hold up a large derangement" {
   var bits = Bits(List.filled(500_000, u8(0))), items = List.filled(1_000_000, u8(0))
   expect bits.derange(edit items) fails :out_of_bits
 }
+
+test "a subset, worked by hand" {
+  // 01 is 1 of 4. 001 is 1 of 5, which is already taken, so 4 is taken instead.
+  letters = ["a", "b", "c", "d", "e"]
+  var pair = Bits.from_bools(bools("01 001")), rest = Bits.from_bools(bools("01 001"))
+  expect pair.subset(letters, 2) == ["b", "e"] and pair.used() == 5
+  expect rest.subset(letters, 3) == ["a", "c", "d"] and rest.used() == 5
+}
+
+test "a subset of all the items or none needs no bits" {
+  var bits = Bits([])
+  expect bits.subset([7, 7, 8], 3) == [7, 7, 8] and bits.subset([7, 7, 8], 0).is_empty()
+  expect bits.subset_positions(0, 0).is_empty()
+}
+
+test "a subset can come from the largest population" {
+  var bits = Bits(List.filled(16, u8(0)))
+  expect bits.subset_positions(Int.max_value(), 2) == [0, Int.max_value() - 1]
+}
+
+test "a subset of an impossible size is refused, and uses no bits" {
+  var bits = Bits([0x5a])
+  expect bits.subset(
+    [1, 2, 3],
+    each(4, -1, Int.min_value(), Int.max_value()),
+  ) fails :impossible_size
+  expect bits.subset_positions(-1, each(0, -1, -2)) fails :impossible_size
+  expect bits.used() == 0
+}
+
+test "a subset that's far too large for its bits just runs out" {
+  var bits = Bits([0x5a])
+  expect bits.subset_positions(1 << 60, each(1 << 58, 3 << 58)) fails :out_of_bits
+}

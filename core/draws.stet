@@ -94,3 +94,72 @@ pub fn derangement_swaps(edit tape: Tape, size: Size) -> List<Int>? {
 
   swaps
 }
+
+// Picks count different positions below population, and returns them in rising order.
+pub fn subset(edit tape: Tape, population: Int, count: Int) -> List<Int>? {
+  require 0 <= count <= population
+  claim tape.bits() == (old tape).bits() and tape.position >= old tape.position
+  claim if result is some(positions) {
+    is_subset(positions, population, count)
+  } else {
+    tape.position == tape.size
+  }
+
+  claim terminates
+
+  if count <= population - count {
+    var positions = (try distinct_picks(edit tape, population, count)).into_list()
+    positions.sort()
+    return positions
+  }
+
+  // It takes fewer bits to pick the positions that are left out.
+  left_out = try distinct_picks(edit tape, population, population - count)
+  var kept = List<Int>()
+  for position in 0..population {
+    invariant kept.size + count_below(left_out.keys(), position) == position
+    invariant is_subset(kept, position, kept.size)
+
+    proof one_higher(left_out.keys(), position)
+    if not left_out.has(position) { kept.push(position) }
+  }
+
+  kept
+}
+
+// Floyd's algorithm, whose time and memory don't depend on the size of the population.
+fn distinct_picks(edit tape: Tape, population: Int, count: Int) -> Set<Int>? {
+  require 0 <= count <= population
+  claim tape.bits() == (old tape).bits() and tape.position >= old tape.position
+  claim if result is some(picked) {
+    picked.size == count and every position in picked { 0 <= position < population }
+  } else {
+    tape.position == tape.size
+  }
+
+  var picked = Set<Int>()
+  for highest in population - count..population {
+    invariant picked.size == highest - (population - count)
+    invariant every taken in picked { 0 <= taken < highest }
+
+    position = Int(try pick(edit tape, highest + 1))
+    picked.add(if picked.has(position) { highest } else { position })
+  }
+
+  picked
+}
+
+// Whether there are count positions, all below population, and each higher than the one before.
+pub spec fn is_subset(positions: [Int], population: Int, count: Int) -> Bool {
+  positions.size == count
+    and (every position in positions { 0 <= position < population })
+    and every i in 1..positions.size { positions[i - 1] < positions[i] }
+}
+
+spec fn count_below(numbers: [Int], limit: Int) -> Int { numbers.count(number => number < limit) }
+
+proof fn one_higher(numbers: [Int], limit: Int) {
+  require numbers.all_distinct(number => number)
+  claim count_below(numbers, limit + 1)
+    == count_below(numbers, limit) + if numbers.has(limit) { 1 } else { 0 }
+}

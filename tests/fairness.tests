@@ -50,3 +50,14 @@ test "every derangement is equally likely" {
     })
   }
 }
+
+fn binomial(size: Int, count: Int) -> Int {
+  if count == 0 { 1 } else { binomial(size - 1, count - 1) * size / count }
+}
+
+test "every subset is equally likely" {
+  size = each(0..=8)
+  for count in 0..=size {
+    expect_fair(binomial(size, count), 12, (edit bits) => bits.subset(numbers(size), count))
+  }
+}

@@ -44,10 +44,32 @@ fn Model.derange(edit self, size: Size) -> List<Int> {
   items
 }
 
+fn Model.subset(edit self, size: Int, count: Int) -> List<Int> {
+  if count > size - count {
+    left_out = @subset(size, size - count)
+    return numbers(size).filter(position => not left_out.has(position))
+  }
+
+  var chosen = List<Int>()
+  for j in size - count..size {
+    position = Int(@pick(j + 1))
+    chosen.push(if chosen.has(position) { j } else { position })
+  }
+
+  chosen.sorted()
+}
+
 fn numbers(size: Size) -> List<Int> { List.filled_by(size, position => position) }
 
 type Few = Int where 0 <= it <= 20
-type Request = below(Int) | between(Int, Int) | shuffle(Few) | derange(Few)
+
+type Request =
+  | below(Int)
+  | between(Int, Int)
+  | shuffle(Few)
+  | derange(Few)
+  | subset(Few, Few)
+  | positions(Int, Few)
 
 // Returns none for a request that's impossible.
 fn Model.answer(edit self, request: Request) -> List<Int>? {
@@ -56,6 +78,8 @@ fn Model.answer(edit self, request: Request) -> List<Int>? {
     :between(low, high) if low <= high => [Int(low + @pick(i128(high) - low + 1))]
     :shuffle(size) => @shuffle(size)
     :derange(size) if size != 1 => @derange(size)
+    :subset(size, count) if count <= size => @subset(size, count)
+    :positions(size, count) if count <= size => @subset(size, count)
     else => none
   }
 }
@@ -74,6 +98,8 @@ fn answer(edit bits: Bits, request: Request) -> List<Int> {
       bits.derange(edit items)
       items
     }
+    :subset(size, count) => bits.subset(numbers(size), count)
+    :positions(size, count) => bits.subset_positions(size, count)
   }
 }
 
@@ -91,7 +117,7 @@ test "draws agree with the model" (start: List<u8>, seed: u32, more: u8, request
     if expected is some(outcome) {
       expect answer(edit bits, request) == outcome
     } else {
-      expect answer(edit bits, request) fails :empty_range | :single_item
+      expect answer(edit bits, request) fails :empty_range | :single_item | :impossible_size
     }
 
     expect bits.used() == model.used
