@@ -25,7 +25,17 @@ Problem is Shown {
 
 // A supply of random bits, which draws use up from the front. It can't be copied, since a copy
 // would put the same bits into two draws. To replay some draws, make another from the same bits.
-pub unique type Bits { tape: Tape = Tape.new() }
+//
+// A draw that fails with :out_of_bits has used all the bits. Add more and repeat it, and it gives
+// the result that it would have given if they'd all been there from the start.
+pub unique type Bits { tape: Tape = Tape.new(), unfinished: Draw? = none }
+  claim if @unfinished is some(draw) { draw.start <= @tape.position }
+
+// A request, and the position of the first bit that it read.
+type Draw { request: Request, start: Size }
+
+// All that a draw's use of the bits depends on.
+type Request = integer(draws.Count) | shuffle(Size) | derangement(Size) | subset(Int, Int)
 
 // Makes a supply from bytes, each of which is read from its highest bit to its lowest.
 pub fn Bits.new(bytes: [u8]) -> Bits {
@@ -91,7 +101,9 @@ pub fn Bits.between(edit self, low: Int, high: Int) -> Int fails Problem {
 
   if low > high { fail :empty_range }
   count = i128(high) - i128(low) + 1
+  @begin(:integer(count))
   offset = draws.pick(edit @tape, count) else fail :out_of_bits
+  @finish()
   Int(i128(low) + offset)
 }
 
@@ -102,7 +114,9 @@ pub fn Bits.shuffle<T>(edit self, edit items: [T]) fails Problem {
     fails :out_of_bits and @remaining() == 0 and identical(items, old items)
   }
 
+  @begin(:shuffle(items.size))
   swaps = draws.shuffle_swaps(edit @tape, items.size) else fail :out_of_bits
+  @finish()
   orders.apply_swaps(edit items, swaps)
 }
 
@@ -118,7 +132,9 @@ pub fn Bits.derange<T>(edit self, edit items: [T]) fails Problem {
   claim if items.size != 1 and fails { fails :out_of_bits and @remaining() == 0 }
 
   if items.size == 1 { fail :single_item }
+  @begin(:derangement(items.size))
   swaps = draws.derangement_swaps(edit @tape, items.size) else fail :out_of_bits
+  @finish()
   proof orders.swaps_derange(items, swaps)
   orders.apply_swaps(edit items, swaps)
 }
@@ -146,5 +162,18 @@ pub fn Bits.subset_positions(edit self, population: Int, count: Int) -> List<Int
   claim if 0 <= count <= population and fails { fails :out_of_bits and @remaining() == 0 }
 
   if not (0 <= count <= population) { fail :impossible_size }
-  draws.subset(edit @tape, population, count) else fail :out_of_bits
+  @begin(:subset(population, count))
+  positions = draws.subset(edit @tape, population, count) else fail :out_of_bits
+  @finish()
+  positions
 }
+
+// Goes back to the start of a draw that ran out, if this request repeats it. Any other request has
+// to leave those bits alone, since bits that a draw couldn't finish on are no longer fair: if a
+// number below 3 runs out on two bits, they were 11.
+fn Bits.begin(edit self, request: Request) {
+  if @unfinished is some(draw) and draw.request == request { @tape.rewind(draw.start) }
+  @unfinished = Draw { request, start: @tape.position }
+}
+
+fn Bits.finish(edit self) { @unfinished = none }

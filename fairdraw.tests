@@ -155,3 +155,22 @@ test "a subset that's far too large for its bits just runs out" {
   var bits = Bits([0x5a])
   expect bits.subset_positions(1 << 60, each(1 << 58, 3 << 58)) fails :out_of_bits
 }
+
+test "a draw that ran out carries on once there are more bits" {
+  var bits = Bits.from_bools(bools("110"))
+  expect bits.below(6) fails :out_of_bits
+  expect bits.below(6) fails :out_of_bits
+  expect bits.below(0) fails :empty_range
+  bits.add_bools(bools("11 100"))
+  expect bits.below(6) == 3 and bits.used() == 5
+  expect bits.below(6) == 4 and bits.used() == 8
+}
+
+test "bits that a draw ran out on go to no other draw, and aren't handed back" {
+  var bits = Bits.from_bools(bools("11"))
+  expect bits.below(3) fails :out_of_bits
+  expect bits.below(2) fails :out_of_bits
+  bits.add_bools(bools("01 0"))
+  expect bits.below(3) == 1
+  expect bits.into_unused() == bools("0")
+}

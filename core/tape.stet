@@ -66,6 +66,14 @@ pub fn Tape.next(edit self) -> Bool? {
   @get(@position - 1)
 }
 
+// Goes back, so that the bits from an earlier position are read again.
+pub fn Tape.rewind(edit self, position: Size) {
+  require position <= @position
+  claim @bits() == (old self).bits() and @position == position
+
+  @position = position
+}
+
 // Returns the bits that haven't been read, without reading them.
 pub fn Tape.unread(self) -> List<Bool> {
   claim result == @rest()

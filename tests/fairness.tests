@@ -61,3 +61,22 @@ test "every subset is equally likely" {
     expect_fair(binomial(size, count), 12, (edit bits) => bits.subset(numbers(size), count))
   }
 }
+
+test "two draws are independent" {
+  expect_fair(3 * 5, 11, (edit bits) => [bits.below(3), bits.below(5)])
+}
+
+test "a draw is fair after one that ran out, whether or not it's the same request" {
+  bound = each(2, 3, 5, 6, 7)
+  expect_fair(bound, 11, (edit all) => {
+    // It's given six bits, and only gets the rest once it has run out.
+    supply = replace(edit all, Bits([])).into_unused()
+    var bits = Bits.from_bools(supply.first_items(6))
+    loop {
+      _ = bits.below(5) catch :out_of_bits { break }
+    }
+
+    bits.add_bools(supply[min(6, supply.size)..])
+    [bits.below(bound)]
+  })
+}

@@ -71,16 +71,25 @@ type Request =
   | subset(Few, Few)
   | positions(Int, Few)
 
-// Returns none for a request that's impossible.
-fn Model.answer(edit self, request: Request) -> List<Int>? {
+fn is_possible(request: Request) -> Bool {
   match request {
-    :below(bound) if bound >= 1 => [Int(@pick(bound))]
-    :between(low, high) if low <= high => [Int(low + @pick(i128(high) - low + 1))]
+    :below(bound) => bound >= 1
+    :between(low, high) => low <= high
+    :shuffle(_) => true
+    :derange(size) => size != 1
+    :subset(size, count) => count <= size
+    :positions(size, count) => count <= size
+  }
+}
+
+fn Model.answer(edit self, request: Request) -> List<Int> {
+  match request {
+    :below(bound) => [Int(@pick(bound))]
+    :between(low, high) => [Int(low + @pick(i128(high) - low + 1))]
     :shuffle(size) => @shuffle(size)
-    :derange(size) if size != 1 => @derange(size)
-    :subset(size, count) if count <= size => @subset(size, count)
-    :positions(size, count) if count <= size => @subset(size, count)
-    else => none
+    :derange(size) => @derange(size)
+    :subset(size, count) => @subset(size, count)
+    :positions(size, count) => @subset(size, count)
   }
 }
 
@@ -109,17 +118,41 @@ test "draws agree with the model" (start: List<u8>, seed: u32, more: u8, request
   bytes = start + generator.bytes(more)
   var bits = Bits(bytes), model = Model.new(bytes)
   for request in requests {
-    expected = model.answer(request) catch _ {
-      expect answer(edit bits, request) fails :out_of_bits
-      return
-    }
+    if is_possible(request) {
+      expected = model.answer(request) catch _ {
+        expect answer(edit bits, request) fails :out_of_bits
+        return
+      }
 
-    if expected is some(outcome) {
-      expect answer(edit bits, request) == outcome
+      expect answer(edit bits, request) == expected
     } else {
       expect answer(edit bits, request) fails :empty_range | :single_item | :impossible_size
     }
 
     expect bits.used() == model.used
   }
+}
+
+test "bits that arrive late give the same draws" (
+  seed: u32,
+  portion: Few,
+  requests: List<Request>,
+) {
+  var generator = random.new(seed)
+  var late = Bits([])
+  var bytes = List<u8>()
+  var outcomes = List<List<Int>>()
+  possible = requests.filter(request => is_possible(request))
+  while outcomes.size < possible.size {
+    outcomes.push(answer(edit late, possible[outcomes.size]) catch :out_of_bits {
+      more = generator.bytes(portion + 1)
+      late.add_bytes(more)
+      bytes.extend(more)
+      continue
+    })
+  }
+
+  var early = Bits(bytes)
+  expect possible.map(request => answer(edit early, request)) == outcomes
+  expect early.used() == late.used()
 }
