@@ -1,3 +1,78 @@
 # fairdraw
-Turns random bits that you supply into bounded integers, shuffles, derangements and subsets, with
-every outcome exactly equally likely.
+Turns random bits that you supply into bounded integers, shuffles, derangements and subsets. If the
+bits are fair and independent, every outcome is exactly equally likely. The same bits give the same
+results on any machine, so a card game can replay a hand, and anyone can check an auditor's sample.
+
+Add it with `stet add PATH/TO/THIS/FOLDER local/fairdraw`, and then:
+
+```stet
+import local/fairdraw { Bits }
+
+fn main() {
+  var bits = Bits(Random.bytes(64))  // Keep these bytes if you'll want to replay the draws.
+  die = bits.between(1, 6)
+
+  var players = ["Ann", "Bo", "Cy", "Di"]
+  bits.shuffle(edit players)
+
+  invoices = bits.subset_positions(1_000_000, 3)
+  Console.print("{die} {players} {invoices}, from {bits.used()} bits")
+}
+```
+
+demo/main.stet is a longer program, which replays its draws if you give it the bits that it printed.
+
+| Call | What it does |
+|-|-|
+| `Bits(bytes)`, `Bits.from_bools(bools)` | Makes a supply. A byte is read from its highest bit, and true is 1. |
+| `below(bound)` | Draws a number from 0 to `bound - 1`. |
+| `between(low, high)` | Draws a number from `low` to `high`, including both. Any Ints will do. |
+| `shuffle(edit items)` | Puts items of any type in a random order. |
+| `derange(edit items)` | Does the same, so that none keeps its position. Equal items may trade places. |
+| `subset(items, count)` | Returns copies of `count` of the items, in their original order. |
+| `subset_positions(population, count)` | Returns the positions that `subset` would draw, from 0, in rising order. Its time and memory depend only on `count`. |
+| `add_bytes(bytes)`, `add_bools(bools)` | Adds bits to the end of the supply. |
+| `used()`, `remaining()` | Counts bits. |
+| `into_unused()` | Ends the supply, and hands back the bits that no draw has read. |
+
+An impossible request fails with `:empty_range`, `:single_item` or `:impossible_size`, and uses no
+bits. A draw that fails leaves your items as they were.
+
+## Running out
+No number of bits is always enough, since some tries have to be rejected. On average, a number below
+n takes under log2(n) + 2 bits, and a shuffle of 52 cards about 278. A derangement takes under
+twice as many as a shuffle, unless it's of very few items.
+
+A draw that runs out fails with `:out_of_bits`. Add more and repeat it, and you get just what you'd
+have got if all the bits had been there from the start. A repeat begins its work again, so add more
+each time, as this does:
+
+```stet
+fn deal(edit bits: Bits, edit deck: [Text]) {
+  loop {
+    bits.shuffle(edit deck) catch :out_of_bits {
+      bits.add_bytes(Random.bytes(32 + bits.used() / 8))
+      continue
+    }
+
+    return
+  }
+}
+```
+
+If you ask for something else instead, that draw starts after the bits that ran out. They're known
+to be bits that a draw couldn't finish on, so they're no longer fair. For the same reason, don't put
+them in a new supply for a different request.
+
+## How each draw is made
+This is enough to repeat a draw in another language, and it won't change. Positions count from 0.
+- **A pick below n.** Read bits into a binary number x, highest first. With t bits read, starting
+  from t = 0, stop if x < n × floor(2^t / n). The pick is x mod n. This is the Fast Dice Roller.
+- **between** adds `low` to a pick below `high - low + 1`.
+- **A shuffle of n items.** For each i from 0 to n - 1, swap the items at i and at i plus a pick
+  below n - i.
+- **A derangement** is a shuffle that starts again, from the original order, as soon as step i leaves
+  at i the item that began there.
+- **k positions of n.** For each j from n - k to n - 1, make a pick below j + 1, and take that
+  position, or j if it's already taken. If k > n - k, draw n - k positions that way, and take all the
+  others.
