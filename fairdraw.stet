@@ -7,6 +7,7 @@ must not panic
 
 import ./core/draws
 import ./core/orders
+import ./core/rules { Request, drawn }
 import ./core/tape { Tape, unpacked }
 
 // Why a draw gave no result. All but the first are impossible requests, which use no bits.
@@ -34,12 +35,10 @@ pub unique type Bits { tape: Tape = Tape.new(), unfinished: Draw? = none }
 // A request, and the position of the first bit that it read.
 type Draw { request: Request, start: Size }
 
-// All that a draw's use of the bits depends on.
-type Request = integer(draws.Count) | shuffle(Size) | derangement(Size) | subset(Int, Int)
-
 // Makes a supply from bytes, each of which is read from its highest bit to its lowest.
 pub fn Bits.new(bytes: [u8]) -> Bits {
   claim result.tape.bits() == unpacked(bytes) and result.used() == 0
+  claim every request: Request { result.supply_for(request) == unpacked(bytes) }
 
   var bits = Bits {}
   bits.add_bytes(bytes)
@@ -49,6 +48,7 @@ pub fn Bits.new(bytes: [u8]) -> Bits {
 // Makes a supply from single bits, such as coin tosses, where true stands for 1.
 pub fn Bits.from_bools(bools: [Bool]) -> Bits {
   claim result.tape.bits() == bools and result.used() == 0
+  claim every request: Request { result.supply_for(request) == bools }
 
   var bits = Bits {}
   bits.add_bools(bools)
@@ -58,6 +58,9 @@ pub fn Bits.from_bools(bools: [Bool]) -> Bits {
 // Adds more bits after those that are already there.
 pub fn Bits.add_bytes(edit self, bytes: [u8]) {
   claim @tape.bits() == (old self).tape.bits() + unpacked(bytes) and @used() == (old self).used()
+  claim every request: Request {
+    @supply_for(request) == (old self).supply_for(request) + unpacked(bytes)
+  }
 
   @tape.push_bytes(bytes)
 }
@@ -65,6 +68,9 @@ pub fn Bits.add_bytes(edit self, bytes: [u8]) {
 // Adds more bits after those that are already there.
 pub fn Bits.add_bools(edit self, bools: [Bool]) {
   claim @tape.bits() == (old self).tape.bits() + bools and @used() == (old self).used()
+  claim every request: Request {
+    @supply_for(request) == (old self).supply_for(request) + bools
+  }
 
   for bit in bools { @tape.push(bit) }
 }
@@ -88,6 +94,8 @@ pub fn Bits.below(edit self, bound: Int) -> Int fails Problem {
   claim if succeeds { 0 <= result < bound }
   claim if bound < 1 { fails :empty_range and identical(self, old self) }
   claim if bound >= 1 and fails { fails :out_of_bits and @remaining() == 0 }
+  claim if bound >= 1 { @has_drawn(old self, :integer(bound), succeeds) }
+  claim if succeeds { (old self).outcome(:integer(bound)) == [result] }
 
   if bound < 1 { fail :empty_range }
   @between(0, bound - 1)
@@ -98,6 +106,10 @@ pub fn Bits.between(edit self, low: Int, high: Int) -> Int fails Problem {
   claim if succeeds { low <= result <= high }
   claim if low > high { fails :empty_range and identical(self, old self) }
   claim if low <= high and fails { fails :out_of_bits and @remaining() == 0 }
+  claim if low <= high { @has_drawn(old self, :integer(high - low + 1), succeeds) }
+  claim if succeeds {
+    (old self).outcome(:integer(high - low + 1)) == [result - low]
+  }
 
   if low > high { fail :empty_range }
   count = i128(high) - i128(low) + 1
@@ -114,9 +126,15 @@ pub fn Bits.shuffle<T>(edit self, edit items: [T]) fails Problem {
     fails :out_of_bits and @remaining() == 0 and identical(items, old items)
   }
 
+  claim @has_drawn(old self, :shuffle(items.size), succeeds)
+  claim if succeeds {
+    orders.is_taken_from(items, old items, (old self).outcome(:shuffle(items.size)))
+  }
+
   @begin(:shuffle(items.size))
   swaps = draws.shuffle_swaps(edit @tape, items.size) else fail :out_of_bits
   @finish()
+  proof orders.swaps_follow_positions(items, swaps)
   orders.apply_swaps(edit items, swaps)
 }
 
@@ -124,12 +142,13 @@ pub fn Bits.shuffle<T>(edit self, edit items: [T]) fails Problem {
 // position, so they may trade places. If it fails, they're left as they were.
 pub fn Bits.derange<T>(edit self, edit items: [T]) fails Problem {
   claim if succeeds {
-    any from: List<Int> { orders.is_derangement(items, old items, from) }
+    orders.is_derangement(items, old items, (old self).outcome(:derangement(items.size)))
   }
 
   claim if fails { identical(items, old items) }
   claim if items.size == 1 { fails :single_item and identical(self, old self) }
   claim if items.size != 1 and fails { fails :out_of_bits and @remaining() == 0 }
+  claim if items.size != 1 { @has_drawn(old self, :derangement(items.size), succeeds) }
 
   if items.size == 1 { fail :single_item }
   @begin(:derangement(items.size))
@@ -141,13 +160,13 @@ pub fn Bits.derange<T>(edit self, edit items: [T]) fails Problem {
 
 // Draws count of the items, and returns copies of them in their original order.
 pub fn Bits.subset<T: Copy>(edit self, items: [T], count: Int) -> List<T> fails Problem {
+  spec positions = (old self).outcome(:subset(items.size, count))
+
   claim if succeeds {
-    any positions: List<Int> {
-      draws.is_subset(positions, items.size, count)
-        and identical(result, positions.map(position => items[position]))
-    }
+    draws.is_subset(positions, items.size, count) and orders.is_taken_from(result, items, positions)
   }
 
+  claim if 0 <= count <= items.size { @has_drawn(old self, :subset(items.size, count), succeeds) }
   claim if not (0 <= count <= items.size) { fails :impossible_size and identical(self, old self) }
   claim if 0 <= count <= items.size and fails { fails :out_of_bits and @remaining() == 0 }
 
@@ -160,6 +179,8 @@ pub fn Bits.subset_positions(edit self, population: Int, count: Int) -> List<Int
   claim if succeeds { draws.is_subset(result, population, count) }
   claim if not (0 <= count <= population) { fails :impossible_size and identical(self, old self) }
   claim if 0 <= count <= population and fails { fails :out_of_bits and @remaining() == 0 }
+  claim if 0 <= count <= population { @has_drawn(old self, :subset(population, count), succeeds) }
+  claim if succeeds { result == (old self).outcome(:subset(population, count)) }
 
   if not (0 <= count <= population) { fail :impossible_size }
   @begin(:subset(population, count))
@@ -177,3 +198,33 @@ fn Bits.begin(edit self, request: Request) {
 }
 
 fn Bits.finish(edit self) { @unfinished = none }
+
+// The claims above are written in terms of these definitions, which are never compiled.
+
+// The bits that a request would be drawn from.
+spec fn Bits.supply_for(self, request: Request) -> [Bool] {
+  if @unfinished is some(draw) and draw.request == request {
+    @tape.bits()[draw.start..]
+  } else {
+    @tape.rest()
+  }
+}
+
+// What the rules draw for a request, if there are enough bits.
+spec fn Bits.outcome(self, request: Request) -> [Int] {
+  if drawn(request, @supply_for(request)) is some(found) { found.outcome } else { [] }
+}
+
+// Whether a request succeeded or ran out as the rules say. If it succeeded, it leaves just the bits
+// that it didn't read. If it ran out, it leaves its bits for a repeat, and none for anything else.
+spec fn Bits.has_drawn(self, before: Bits, request: Request, has_succeeded: Bool) -> Bool {
+  supply = before.supply_for(request)
+  @tape.bits() == before.tape.bits() and match drawn(request, supply) {
+    some(found) => has_succeeded
+      and @tape.rest() == found.rest
+      and every next: Request { @supply_for(next) == found.rest }
+    none => not has_succeeded
+      and @supply_for(request) == supply
+      and every next: Request { next == request or @supply_for(next).is_empty() }
+  }
+}

@@ -4,22 +4,27 @@
 must not panic
 
 import ./orders { are_swaps, move_everything }
+import ./rules { Count, DerangementSize, Request, drawn, drawn_after, members, outcome_of, picked }
 import ./tape { Tape }
-
-// A number of equally likely options. The widest range of Ints has 2^64.
-pub type Count = i128 where 1 <= it <= 1 << 64
 
 // Picks a number from 0 to count - 1, by Lumbroso's Fast Dice Roller.
 pub fn pick(edit tape: Tape, count: Count) -> i128? {
   claim tape.bits() == (old tape).bits() and tape.position >= old tape.position
   claim if result is some(value) { 0 <= value < count } else { tape.position == tape.size }
   claim if count > 1 and result is not none { tape.position > old tape.position }
+  claim match picked(count, 1, 0, (old tape).rest()) {
+    some(expected) =>
+      result is some(value) and value == expected.value and tape.rest() == expected.rest
+    none => result is none
+  }
+
   claim terminates
 
   // At the top of the loop, value is equally likely to be any number below range.
   var range: i128 = 1, value: i128 = 0
   loop {
     invariant 0 <= value < range < 2 * count
+    invariant picked(count, range, value, tape.rest()) == picked(count, 1, 0, (old tape).rest())
     decreases tape.size - tape.position
 
     if range >= count {
@@ -41,10 +46,14 @@ pub fn shuffle_swaps(edit tape: Tape, size: Size) -> List<Int>? {
   require size <= 1 << 48
   claim tape.bits() == (old tape).bits() and tape.position >= old tape.position
   claim if result is some(swaps) { are_swaps(swaps, size) } else { tape.position == tape.size }
+  claim follows_rules(:shuffle(size), old tape, tape, result)
   claim terminates
 
   var swaps = List<Int>()
   for position in 0..size {
+    invariant swaps.size == position
+    invariant is_on_course(:shuffle(size), old tape, tape, swaps)
+
     swaps.push(position + Int(try pick(edit tape, size - position)))
   }
 
@@ -53,8 +62,8 @@ pub fn shuffle_swaps(edit tape: Tape, size: Size) -> List<Int>? {
 
 // Picks the swaps of a shuffle that moves every item. It starts again as soon as an item would stay
 // where it is, since picking again for that position alone would favor some derangements.
-pub fn derangement_swaps(edit tape: Tape, size: Size) -> List<Int>? {
-  require size != 1, size <= 1 << 48
+pub fn derangement_swaps(edit tape: Tape, size: DerangementSize) -> List<Int>? {
+  require size <= 1 << 48
   claim tape.bits() == (old tape).bits() and tape.position >= old tape.position
   claim if result is some(swaps) {
     are_swaps(swaps, size) and move_everything(swaps)
@@ -62,6 +71,7 @@ pub fn derangement_swaps(edit tape: Tape, size: Size) -> List<Int>? {
     tape.position == tape.size
   }
 
+  claim follows_rules(:derangement(size), old tape, tape, result)
   claim terminates
 
   // An item stays at its own position until a swap names that position.
@@ -71,6 +81,7 @@ pub fn derangement_swaps(edit tape: Tape, size: Size) -> List<Int>? {
     invariant every at, other in swaps { at <= other < size }
     invariant every at in 0..size { has_left[at] == swaps.has(at) }
     invariant move_everything(swaps)
+    invariant is_on_course(:derangement(size), old tape, tape, swaps)
     decreases (tape.size - tape.position, if swaps.is_empty() { 0 } else { size + 1 - swaps.size })
 
     position = swaps.size
@@ -105,48 +116,81 @@ pub fn subset(edit tape: Tape, population: Int, count: Int) -> List<Int>? {
     tape.position == tape.size
   }
 
+  claim match drawn(:subset(population, count), (old tape).rest()) {
+    some(expected) =>
+      result is some(positions) and positions == expected.outcome and tape.rest() == expected.rest
+    none => result is none
+  }
+
   claim terminates
 
+  chosen = try distinct_picks(edit tape, population, count)
   if count <= population - count {
-    var positions = (try distinct_picks(edit tape, population, count)).into_list()
+    spec choices = chosen.keys()
+    var positions = chosen.into_list()
     positions.sort()
+    proof sorted_is_filtered(positions, choices, population)
     return positions
   }
 
-  // It takes fewer bits to pick the positions that are left out.
-  left_out = try distinct_picks(edit tape, population, population - count)
   var kept = List<Int>()
   for position in 0..population {
-    invariant kept.size + count_below(left_out.keys(), position) == position
+    invariant kept.size + count_below(chosen.keys(), position) == position
     invariant is_subset(kept, position, kept.size)
+    invariant kept == members(chosen.keys(), position, false)
 
-    proof one_higher(left_out.keys(), position)
-    if not left_out.has(position) { kept.push(position) }
+    proof one_higher(chosen.keys(), position)
+    if not chosen.has(position) { kept.push(position) }
   }
 
   kept
 }
 
-// Floyd's algorithm, whose time and memory don't depend on the size of the population.
+// Picks the positions that are in a subset, or those that are left out if they're fewer, which
+// takes fewer bits. It's Floyd's algorithm, whose time and memory don't depend on the population.
 fn distinct_picks(edit tape: Tape, population: Int, count: Int) -> Set<Int>? {
   require 0 <= count <= population
   claim tape.bits() == (old tape).bits() and tape.position >= old tape.position
-  claim if result is some(picked) {
-    picked.size == count and every position in picked { 0 <= position < population }
+  claim if result is some(chosen) {
+    chosen.size == min(count, population - count)
+      and every position in chosen { 0 <= position < population }
   } else {
     tape.position == tape.size
   }
 
-  var picked = Set<Int>()
-  for highest in population - count..population {
-    invariant picked.size == highest - (population - count)
-    invariant every taken in picked { 0 <= taken < highest }
+  claim follows_rules(
+    :subset(population, count),
+    old tape,
+    tape,
+    if result is some(chosen) { some(chosen.keys()) } else { none },
+  )
+
+  first = population - min(count, population - count)
+  var chosen = Set<Int>()
+  for highest in first..population {
+    invariant chosen.size == highest - first
+    invariant every taken in chosen { 0 <= taken < highest }
+    invariant is_on_course(:subset(population, count), old tape, tape, chosen.keys())
 
     position = Int(try pick(edit tape, highest + 1))
-    picked.add(if picked.has(position) { highest } else { position })
+    chosen.add(if chosen.has(position) { highest } else { position })
   }
 
-  picked
+  chosen
+}
+
+// Whether these are the choices that the rules make from the tape, which was read just as far.
+pub spec fn follows_rules(request: Request, before: Tape, after: Tape, found: List<Int>?) -> Bool {
+  match drawn(request, before.rest()) {
+    some(expected) => found is some(choices)
+      and outcome_of(request, choices) == expected.outcome
+      and after.rest() == expected.rest
+    none => found is none
+  }
+}
+
+spec fn is_on_course(request: Request, before: Tape, now: Tape, choices: [Int]) -> Bool {
+  drawn_after(request, choices, now.rest()) == drawn(request, before.rest())
 }
 
 // Whether there are count positions, all below population, and each higher than the one before.
@@ -162,4 +206,18 @@ proof fn one_higher(numbers: [Int], limit: Int) {
   require numbers.all_distinct(number => number)
   claim count_below(numbers, limit + 1)
     == count_below(numbers, limit) + if numbers.has(limit) { 1 } else { 0 }
+}
+
+proof fn sorted_is_filtered(sorted: [Int], chosen: [Int], limit: Int) {
+  require limit >= 0, is_subset(sorted, limit, sorted.size)
+  require every position in 0..limit { sorted.has(position) == chosen.has(position) }
+  claim sorted == members(chosen, limit, true)
+  decreases limit
+
+  if limit == 0 { return }
+  if sorted.last() == limit - 1 {
+    sorted_is_filtered(sorted[..sorted.size - 1], chosen, limit - 1)
+  } else {
+    sorted_is_filtered(sorted, chosen, limit - 1)
+  }
 }

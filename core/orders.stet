@@ -38,16 +38,18 @@ pub spec fn swapped_by<T: Exact>(items: [T], swaps: [Int]) -> [T] {
 // For each position, where its item was before the swaps.
 pub spec fn sources(swaps: [Int]) -> [Int] { swapped_by(range_list(0, swaps.size), swaps) }
 
+// Whether these are the items that were at those positions before.
+pub spec fn is_taken_from<T: Exact>(after: [T], before: [T], from: [Int]) -> Bool {
+  after.size == from.size and every position, source in from {
+    0 <= source < before.size and identical(after[position], before[source])
+  }
+}
+
 // Whether each item came from another position, with none lost or repeated.
 pub spec fn is_derangement<T: Exact>(after: [T], before: [T], from: [Int]) -> Bool {
-  after.size == before.size
-    and from.size == before.size
+  is_taken_from(after, before, from)
     and is_permutation(from, range_list(0, before.size))
-    and every position, source in from {
-      source != position
-        and 0 <= source < before.size
-        and identical(after[position], before[source])
-    }
+    and every position, source in from { source != position }
 }
 
 pub proof fn swaps_derange<T: Exact>(items: [T], swaps: [Int]) {
@@ -58,12 +60,10 @@ pub proof fn swaps_derange<T: Exact>(items: [T], swaps: [Int]) {
   no_position_is_kept(swaps, items.size)
 }
 
-proof fn swaps_follow_positions<T: Exact>(items: [T], swaps: [Int]) {
+pub proof fn swaps_follow_positions<T: Exact>(items: [T], swaps: [Int]) {
   spec from = swapped_by(range_list(0, items.size), swaps)
   claim is_permutation(from, range_list(0, items.size))
-  claim every position, source in from {
-    0 <= source < items.size and identical(swapped_by(items, swaps)[position], items[source])
-  }
+  claim is_taken_from(swapped_by(items, swaps), items, from)
 
   if swaps.size > 0 { swaps_follow_positions(items, swaps[..swaps.size - 1]) }
 }
