@@ -1,8 +1,9 @@
 // The package's laws. fairdraw.stet proves that each call does what `drawn` says, and these say
 // that `drawn` is fair. It has no "pub module" line, so the package's users can't import it.
 
-import ./core/rules { Count, Request, drawn }
-import ./proofs/counting { odds_after, odds_of_an_integer, strings }
+import ./core/rules { Count, DerangementSize, Request, drawn }
+import ./proofs/counting { equal_runs_give_equal_odds, odds_after, odds_of_an_integer, strings }
+import ./proofs/shuffles { one_run_for_an_order }
 
 // How many of the 2^length strings of bits give this outcome. Fair, independent bits make each
 // string equally likely, so outcomes with equal odds are too.
@@ -18,4 +19,23 @@ pub proof fn integers_are_fair(count: Count, length: Size, value: Int) {
   claim odds(:integer(count), length, [value]) == (1 << length) / count
 
   odds_of_an_integer(count, length, value)
+}
+
+pub proof fn shuffles_are_fair(size: Size, length: Size, a: [Int], b: [Int]) {
+  require is_permutation(a, range_list(0, size)), is_permutation(b, range_list(0, size))
+  claim odds(:shuffle(size), length, a) == odds(:shuffle(size), length, b)
+
+  one_run_for_an_order(:shuffle(size), a)
+  one_run_for_an_order(:shuffle(size), b)
+  equal_runs_give_equal_odds(:shuffle(size), length, a, b)
+}
+
+pub proof fn derangements_are_fair(size: DerangementSize, length: Size, a: [Int], b: [Int]) {
+  require is_permutation(a, range_list(0, size)), every position, source in a { source != position }
+  require is_permutation(b, range_list(0, size)), every position, source in b { source != position }
+  claim odds(:derangement(size), length, a) == odds(:derangement(size), length, b)
+
+  one_run_for_an_order(:derangement(size), a)
+  one_run_for_an_order(:derangement(size), b)
+  equal_runs_give_equal_odds(:derangement(size), length, a, b)
 }

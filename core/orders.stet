@@ -68,7 +68,7 @@ pub proof fn swaps_follow_positions<T: Exact>(items: [T], swaps: [Int]) {
   if swaps.size > 0 { swaps_follow_positions(items, swaps[..swaps.size - 1]) }
 }
 
-proof fn no_position_is_kept(swaps: [Int], size: Int) {
+pub proof fn no_position_is_kept(swaps: [Int], size: Int) {
   require swaps.size <= size, move_everything(swaps)
   require every position, other in swaps { position <= other < size }
 
