@@ -1,9 +1,11 @@
 // The package's laws. fairdraw.stet proves that each call does what `drawn` says, and these say
 // that `drawn` is fair. It has no "pub module" line, so the package's users can't import it.
 
+import ./core/draws { is_subset }
 import ./core/rules { Count, DerangementSize, Request, drawn }
 import ./proofs/counting { equal_runs_give_equal_odds, odds_after, odds_of_an_integer, strings }
 import ./proofs/shuffles { one_run_for_an_order }
+import ./proofs/subsets { Natural, runs_for_a_subset }
 
 // How many of the 2^length strings of bits give this outcome. Fair, independent bits make each
 // string equally likely, so outcomes with equal odds are too.
@@ -38,4 +40,19 @@ pub proof fn derangements_are_fair(size: DerangementSize, length: Size, a: [Int]
   one_run_for_an_order(:derangement(size), a)
   one_run_for_an_order(:derangement(size), b)
   equal_runs_give_equal_odds(:derangement(size), length, a, b)
+}
+
+pub proof fn subsets_are_fair(
+  population: Natural,
+  count: Natural,
+  length: Size,
+  a: [Int],
+  b: [Int],
+) {
+  require count <= population, is_subset(a, population, count), is_subset(b, population, count)
+  claim odds(:subset(population, count), length, a) == odds(:subset(population, count), length, b)
+
+  runs_for_a_subset(population, count, a)
+  runs_for_a_subset(population, count, b)
+  equal_runs_give_equal_odds(:subset(population, count), length, a, b)
 }

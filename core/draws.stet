@@ -200,15 +200,17 @@ pub spec fn is_subset(positions: [Int], population: Int, count: Int) -> Bool {
     and every i in 1..positions.size { positions[i - 1] < positions[i] }
 }
 
-spec fn count_below(numbers: [Int], limit: Int) -> Int { numbers.count(number => number < limit) }
+pub spec fn count_below(numbers: [Int], limit: Int) -> Int {
+  numbers.count(number => number < limit)
+}
 
-proof fn one_higher(numbers: [Int], limit: Int) {
+pub proof fn one_higher(numbers: [Int], limit: Int) {
   require numbers.all_distinct(number => number)
   claim count_below(numbers, limit + 1)
     == count_below(numbers, limit) + if numbers.has(limit) { 1 } else { 0 }
 }
 
-proof fn sorted_is_filtered(sorted: [Int], chosen: [Int], limit: Int) {
+pub proof fn sorted_is_filtered(sorted: [Int], chosen: [Int], limit: Int) {
   require limit >= 0, is_subset(sorted, limit, sorted.size)
   require every position in 0..limit { sorted.has(position) == chosen.has(position) }
   claim sorted == members(chosen, limit, true)
