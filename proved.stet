@@ -4,6 +4,7 @@
 import ./core/draws { is_subset }
 import ./core/rules { Count, DerangementSize, Request, drawn }
 import ./proofs/counting { equal_runs_give_equal_odds, odds_after, odds_of_an_integer, strings }
+import ./proofs/reading { draw_with_more_bits }
 import ./proofs/shuffles { one_run_for_an_order }
 import ./proofs/subsets { Natural, runs_for_a_subset }
 
@@ -55,4 +56,24 @@ pub proof fn subsets_are_fair(
   runs_for_a_subset(population, count, a)
   runs_for_a_subset(population, count, b)
   equal_runs_give_equal_odds(:subset(population, count), length, a, b)
+}
+
+// A draw doesn't depend on the bits that it leaves, so they're still fair.
+pub proof fn unused_bits_are_unread(request: Request, used: [Bool], rest: [Bool], other: [Bool]) {
+  claim if drawn(request, used + rest) is some(found) and found.rest.size == rest.size {
+    drawn(request, used + other) is some(again)
+      and again.outcome == found.outcome
+      and again.rest == other
+  }
+
+  draw_with_more_bits(request, [], used, rest)
+  draw_with_more_bits(request, [], used, other)
+}
+
+// A draw that's repeated after running out uses all of the old bits again, so none is handed back.
+pub proof fn a_repeat_reads_further(request: Request, bits: [Bool], more: [Bool]) {
+  require drawn(request, bits) is none
+  claim if drawn(request, bits + more) is some(found) { found.rest.size < more.size }
+
+  draw_with_more_bits(request, [], bits, more)
 }
