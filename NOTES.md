@@ -15,3 +15,14 @@
 4. If the bits run out I'm told, my items are as they were, and whatever I draw next is still fair.
 5. An impossible request is refused before any bits are used, and a possible one is never refused.
 6. No bit goes into two results, and the bits that I get back are the ones that no draw has read.
+
+## Other rules
+- A request repeats one that ran out if it's the next possible request, and is of the same kind and
+  sizes. The items may differ, `below(6)` repeats `between(1, 6)`, and `subset_positions` repeats
+  `subset`.
+- After a draw runs out, `used()` counts all the bits, and `remaining()` is 0.
+- A range of one number, a shuffle of fewer than two items, a derangement of none, and a subset of
+  all the items or none use no bits. Deranging two items does use bits, and can run out.
+- A supply can't be copied. It keeps the bits that it has used, so to free them in a long-running
+  program, make a new one from `into_unused()`.
+- Only memory limits a subset's size. One that's too large for it ends the program, as any list would.

@@ -40,8 +40,8 @@ bits. A draw that fails leaves your items as they were.
 
 ## Running out
 No number of bits is always enough, since some tries have to be rejected. On average, a number below
-n takes under log2(n) + 2 bits, and a shuffle of 52 cards about 278. A derangement takes under
-twice as many as a shuffle, unless it's of very few items.
+n takes under log2(n) + 2 bits, a shuffle of 52 cards about 278, and a derangement of them about
+510.
 
 A draw that runs out fails with `:out_of_bits`. Add more and repeat it, and you get just what you'd
 have got if all the bits had been there from the start. A repeat begins its work again, so add more
@@ -76,3 +76,25 @@ This is enough to repeat a draw in another language, and it won't change. Positi
 - **k positions of n.** For each j from n - k to n - 1, make a pick below j + 1, and take that
   position, or j if it's already taken. If k > n - k, draw n - k positions that way, and take all the
   others.
+
+## What's proved
+fairdraw.stet proves that every call follows the rules in core/rules.stet, and proved.stet has the
+laws about those rules.
+- **Every draw is exactly fair.** Among all the strings of bits of any one length, each permitted
+  integer, order, derangement or subset comes from as many as any other. So a short supply is as fair
+  as a long one. For an integer, that's its full share of the strings, rounded down.
+- **You only get a permitted outcome.** A number is in its range, a shuffle keeps each item once, a
+  derangement also moves each one, and a subset has just the size that you asked for, with no position
+  twice.
+- **The result and the bits used depend only on the request and the bits read.** The bits that are
+  handed back had no part in any draw, and adding bits late changes no draw that you repeat.
+- **A request is refused just when it's impossible,** and then the supply is unchanged. A draw that
+  runs out leaves the items alone, and no different request gets its bits.
+- **No call panics,** short of running out of memory.
+
+The calls that take items are proved for the item types that this package uses, and never look at
+an item. That your bits are fair and independent is up to you.
+
+These are only tested: that enough bits do reach every order, derangement and subset (by trying
+every short string of bits, for up to 6 or 8 items), the average costs above, and that the rules are
+the ones that "How each draw is made" describes (against a plain model, and recorded draws).
