@@ -29,7 +29,7 @@ pub proof fn shuffles_are_fair(size: Size, length: Size, a: [Int], b: [Int]) {
   claim odds(:shuffle(size), length, a) == odds(:shuffle(size), length, b)
 
   one_run_for_an_order(:shuffle(size), a)
-  one_run_for_an_order(:shuffle(size), b)
+  one_run_for_an_order(:shuffle(size), b)  // So both have one run of picks.
   equal_runs_give_equal_odds(:shuffle(size), length, a, b)
 }
 
@@ -39,7 +39,7 @@ pub proof fn derangements_are_fair(size: DerangementSize, length: Size, a: [Int]
   claim odds(:derangement(size), length, a) == odds(:derangement(size), length, b)
 
   one_run_for_an_order(:derangement(size), a)
-  one_run_for_an_order(:derangement(size), b)
+  one_run_for_an_order(:derangement(size), b)  // So both have one run of picks.
   equal_runs_give_equal_odds(:derangement(size), length, a, b)
 }
 
@@ -54,7 +54,7 @@ pub proof fn subsets_are_fair(
   claim odds(:subset(population, count), length, a) == odds(:subset(population, count), length, b)
 
   runs_for_a_subset(population, count, a)
-  runs_for_a_subset(population, count, b)
+  runs_for_a_subset(population, count, b)  // So both have as many runs of picks.
   equal_runs_give_equal_odds(:subset(population, count), length, a, b)
 }
 
@@ -67,7 +67,7 @@ pub proof fn unused_bits_are_unread(request: Request, used: [Bool], rest: [Bool]
   }
 
   draw_with_more_bits(request, [], used, rest)
-  draw_with_more_bits(request, [], used, other)
+  draw_with_more_bits(request, [], used, other)  // The draw ends within `used`.
 }
 
 // A draw that's repeated after running out uses all of the old bits again, so none is handed back.

@@ -77,10 +77,7 @@ pub fn derangement_swaps(edit tape: Tape, size: DerangementSize) -> List<Int>? {
   // An item stays at its own position until a swap names that position.
   var swaps = List<Int>(), has_left = List.filled(size, false)
   while swaps.size < size {
-    invariant swaps.size <= size and has_left.size == size
-    invariant every at, other in swaps { at <= other < size }
     invariant every at in 0..size { has_left[at] == swaps.has(at) }
-    invariant move_everything(swaps)
     invariant is_on_course(:derangement(size), old tape, tape, swaps)
     decreases (tape.size - tape.position, if swaps.is_empty() { 0 } else { size + 1 - swaps.size })
 
@@ -136,7 +133,6 @@ pub fn subset(edit tape: Tape, population: Int, count: Int) -> List<Int>? {
   var kept = List<Int>()
   for position in 0..population {
     invariant kept.size + count_below(chosen.keys(), position) == position
-    invariant is_subset(kept, position, kept.size)
     invariant kept == members(chosen.keys(), position, false)
 
     proof one_higher(chosen.keys(), position)

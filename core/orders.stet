@@ -8,12 +8,7 @@ pub fn apply_swaps<T>(edit items: [T], swaps: [Int]) {
   claim is_permutation(items, old items)
   claim identical(items, swapped_by(old items, swaps))
 
-  for position, other in swaps {
-    invariant identical(items, swapped_by(old items, swaps[..position]))
-    invariant is_permutation(items, old items)
-
-    items.swap(position, other)
-  }
+  for position, other in swaps { items.swap(position, other) }
 }
 
 pub spec fn are_swaps(swaps: [Int], size: Int) -> Bool {

@@ -119,7 +119,7 @@ proof fn gap_after(request: Request, choices: [Int], length: Int, a: [Int], b: [
 
   if choices.size >= steps(request) {
     finished(request, choices, length, a)
-    finished(request, choices, length, b)
+    finished(request, choices, length, b)  // The gap needs this of both outcomes.
     return
   }
 
@@ -148,11 +148,11 @@ proof fn gap_in_roll(roll: Roll, length: Int, a: [Int], b: [Int]) {
   if range >= roll.count() {
     gap_if_accepted(roll, roll.count(), length, a, b)
     rejected(roll, range, length, a)
-    rejected(roll, range, length, b)
+    rejected(roll, range, length, b)  // The gap needs this of both outcomes.
     gap_in_roll(Roll { ..roll, range: range - roll.count() }, length, a, b)
   } else {
     bit_is_read(roll, range, length, a)
-    bit_is_read(roll, range, length, b)
+    bit_is_read(roll, range, length, b)  // The gap needs this of both outcomes.
     if length > 0 {
       gap_in_roll(Roll { ..roll, range: 2 * range }, length - 1, a, b)
     }
@@ -238,12 +238,6 @@ proof fn same_after_bit(roll: Roll, value: Int, bit: Bool, rests: [List<Bool>], 
   spec next = 2 * value + if bit { 1 } else { 0 }
   claim starting_with(bit, rests).count(bits => roll.leads_to(value, bits, outcome))
     == rests.count(bits => doubled.leads_to(next, bits, outcome))
-
-  prove every rest in rests {
-    roll.leads_to(value, [bit] + rest, outcome) == doubled.leads_to(next, rest, outcome)
-  } by {
-    prove ([bit] + rest)[1..] == rest
-  }
 }
 
 proof fn total_of_an_integer(roll: Roll, length: Int, value: Int) {

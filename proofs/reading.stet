@@ -41,7 +41,6 @@ proof fn pick_with_more_bits(count: Int, range: Int, value: Int, bits: [Bool], m
       pick_with_more_bits(count, range - count, value - count, bits, more)
     }
   } else if bits.first() is some(bit) {
-    prove (bits + more)[1..] == bits[1..] + more
     pick_with_more_bits(count, 2 * range, 2 * value + if bit { 1 } else { 0 }, bits[1..], more)
   }
 }

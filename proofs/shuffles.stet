@@ -45,7 +45,6 @@ proof fn runs_after(request: Request, swaps: [Int], order: [Int]) {
   decreases (steps(request) - swaps.size, steps(request) + 1)
 
   size = steps(request)
-  permutation_size(order, range_list(0, size))
   if swaps.size == size { return }
   runs_among(request, swaps, size - swaps.size, order)
   if agrees(request, swaps, order) {
@@ -71,11 +70,8 @@ proof fn runs_among(request: Request, swaps: [Int], limit: Int, order: [Int]) {
   if limit == 0 { return }
   runs_among(request, swaps, limit - 1, order)
   other = step + limit - 1
-  now = so_far(request, swaps)
-  prove now[step..other + 1] == now[step..other] + [now[other]]
   if with_pick(request, swaps, limit - 1).is_empty() {
     no_position_is_kept(swaps, steps(request))
-    prove now[other] != order[step]
   } else {
     after_a_swap(request, swaps, other, order)
     runs_after(request, swaps + [other], order)
@@ -86,12 +82,6 @@ proof fn after_a_swap(request: Request, swaps: [Int], other: Int, order: [Int]) 
   require swaps.size <= other < steps(request), order.size == steps(request)
   claim agrees(request, swaps + [other], order)
     == (agrees(request, swaps, order) and so_far(request, swaps)[other] == order[swaps.size])
-
-  step = swaps.size
-  prove so_far(request, swaps + [other]) == so_far(request, swaps).swapped(step, other)
-  prove so_far(request, swaps + [other])[..step + 1]
-    == so_far(request, swaps)[..step] + [so_far(request, swaps)[other]]
-  prove order[..step + 1] == order[..step] + [order[step]]
 }
 
 proof fn is_unsettled_once(now: [Int], order: [Int], size: Int, step: Int) {
@@ -101,7 +91,5 @@ proof fn is_unsettled_once(now: [Int], order: [Int], size: Int, step: Int) {
 
   item = order[step]
   permutation_count_of(now, range_list(0, size), item)
-  permutation_count_of(order, range_list(0, size), item)
   prove range_list(0, size).count_of(item) <= 1
-  prove now == now[..step] + now[step..] and order == order[..step] + [item] + order[step + 1..]
 }

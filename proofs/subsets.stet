@@ -91,7 +91,6 @@ proof fn runs_after(goal: Goal, choices: [Int]) {
   runs_among(goal, choices, highest + 1)
   if goal.wants_all(choices) {
     count_right_picks(goal, choices, highest)
-    prove count_below(choices, highest) == choices.size
     one_step_of_runs(goal, choices.size, goal.right_picks(choices, highest + 1))
   }
 }
@@ -111,7 +110,6 @@ proof fn runs_among(goal: Goal, choices: [Int], limit: Int) {
   if limit == 0 { return }
   runs_among(goal, choices, limit - 1)
   choice = if choices.has(limit - 1) { goal.highest(choices) } else { limit - 1 }
-  prove goal.wants_all(choices + [choice]) == (goal.wants_all(choices) and goal.wants(choice))
   runs_after(goal, choices + [choice])
 }
 
@@ -123,7 +121,6 @@ proof fn count_right_picks(goal: Goal, choices: [Int], limit: Int) {
 
   if limit == 0 { return }
   count_right_picks(goal, choices, limit - 1)
-  one_higher(choices, limit - 1)
 }
 
 proof fn one_step_of_runs(goal: Goal, made: Int, right: Int) {
@@ -145,10 +142,7 @@ proof fn is_reached(goal: Goal, choices: [Int]) {
   claim (members(choices, goal.population, goal.is_kept) == goal.subset) == goal.wants_all(choices)
 
   members_have(choices, goal.population, goal.is_kept)
-  if goal.wants_all(choices) {
-    prove count_below(choices, goal.population) == choices.size
-    none_are_missed(goal, choices, goal.population)
-  }
+  if goal.wants_all(choices) { none_are_missed(goal, choices, goal.population) }
 }
 
 proof fn none_are_missed(goal: Goal, choices: [Int], limit: Int) {
