@@ -90,7 +90,7 @@ laws about those rules.
   handed back had no part in any draw, and adding bits late changes no draw that you repeat.
 - **A request is refused just when it's impossible,** and then the supply is unchanged. A draw that
   runs out leaves the items alone, and no different request gets its bits.
-- **No call panics,** short of running out of memory.
+- **Every draw ends, and no call panics,** short of running out of memory.
 
 The calls that take items are proved for the item types that this package uses, and never look at
 an item. That your bits are fair and independent is up to you.

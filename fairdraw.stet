@@ -96,6 +96,7 @@ pub fn Bits.below(edit self, bound: Int) -> Int fails Problem {
   claim if bound >= 1 and fails { fails :out_of_bits and @remaining() == 0 }
   claim if bound >= 1 { @has_drawn(old self, :integer(bound), succeeds) }
   claim if succeeds { (old self).outcome(:integer(bound)) == [result] }
+  claim terminates
 
   if bound < 1 { fail :empty_range }
   @between(0, bound - 1)
@@ -110,6 +111,8 @@ pub fn Bits.between(edit self, low: Int, high: Int) -> Int fails Problem {
   claim if succeeds {
     (old self).outcome(:integer(high - low + 1)) == [result - low]
   }
+
+  claim terminates
 
   if low > high { fail :empty_range }
   count = i128(high) - i128(low) + 1
@@ -131,6 +134,8 @@ pub fn Bits.shuffle<T>(edit self, edit items: [T]) fails Problem {
     orders.is_taken_from(items, old items, (old self).outcome(:shuffle(items.size)))
   }
 
+  claim terminates
+
   @begin(:shuffle(items.size))
   swaps = draws.shuffle_swaps(edit @tape, items.size) else fail :out_of_bits
   @finish()
@@ -149,6 +154,7 @@ pub fn Bits.derange<T>(edit self, edit items: [T]) fails Problem {
   claim if items.size == 1 { fails :single_item and identical(self, old self) }
   claim if items.size != 1 and fails { fails :out_of_bits and @remaining() == 0 }
   claim if items.size != 1 { @has_drawn(old self, :derangement(items.size), succeeds) }
+  claim terminates
 
   if items.size == 1 { fail :single_item }
   @begin(:derangement(items.size))
@@ -169,6 +175,7 @@ pub fn Bits.subset<T: Copy>(edit self, items: [T], count: Int) -> List<T> fails 
   claim if 0 <= count <= items.size { @has_drawn(old self, :subset(items.size, count), succeeds) }
   claim if not (0 <= count <= items.size) { fails :impossible_size and identical(self, old self) }
   claim if 0 <= count <= items.size and fails { fails :out_of_bits and @remaining() == 0 }
+  claim terminates
 
   @subset_positions(items.size, count).map(position => items[position])
 }
@@ -181,6 +188,7 @@ pub fn Bits.subset_positions(edit self, population: Int, count: Int) -> List<Int
   claim if 0 <= count <= population and fails { fails :out_of_bits and @remaining() == 0 }
   claim if 0 <= count <= population { @has_drawn(old self, :subset(population, count), succeeds) }
   claim if succeeds { result == (old self).outcome(:subset(population, count)) }
+  claim terminates
 
   if not (0 <= count <= population) { fail :impossible_size }
   @begin(:subset(population, count))
