@@ -25,4 +25,4 @@
   all the items or none use no bits. Deranging two items does use bits, and can run out.
 - A supply can't be copied. It keeps the bits that it has used, so to free them in a long-running
   program, make a new one from `into_unused()`.
-- Only memory limits a subset's size. One that's too large for it ends the program, as any list would.
+- Only memory limits a subset's size. One that's too large for it ends the program.

@@ -3,7 +3,7 @@ Turns random bits that you supply into bounded integers, shuffles, derangements 
 bits are fair and independent, every outcome is exactly equally likely. The same bits give the same
 results on any machine, so a card game can replay a hand, and anyone can check an auditor's sample.
 
-Add it with `stet add PATH/TO/THIS/FOLDER local/fairdraw`, and then:
+Add it to a Stet project with `stet add PATH/TO/THIS/FOLDER local/fairdraw`, and then:
 
 ```stet
 import local/fairdraw { Bits }
@@ -81,13 +81,13 @@ This is enough to repeat a draw in another language, and it won't change. Positi
 fairdraw.stet proves that every call follows the rules in core/rules.stet, and proved.stet has the
 laws about those rules.
 - **Every draw is exactly fair.** Among all the strings of bits of any one length, each permitted
-  integer, order, derangement or subset comes from as many as any other. So a short supply is as fair
-  as a long one. For an integer, that's its full share of the strings, rounded down.
+  integer, order, derangement or subset comes from as many as any other. So a short supply is as
+  fair as a long one. For an integer, that's its full share of the strings, rounded down.
 - **You only get a permitted outcome.** A number is in its range, a shuffle keeps each item once, a
-  derangement also moves each one, and a subset has just the size that you asked for, with no position
-  twice.
-- **The result and the bits used depend only on the request and the bits read.** The bits that are
-  handed back had no part in any draw, and adding bits late changes no draw that you repeat.
+  derangement also moves each one, and a subset has just the size that you asked for, with no
+  position twice.
+- **The result and the bits used depend only on the request and the bits read.** The bits that
+  are handed back had no part in any draw, and adding bits late changes no draw that you repeat.
 - **A request is refused just when it's impossible,** and then the supply is unchanged. A draw that
   runs out leaves the items alone, and no different request gets its bits.
 - **Every draw ends, and no call panics,** short of running out of memory.
@@ -95,6 +95,6 @@ laws about those rules.
 The calls that take items are proved for the item types that this package uses, and never look at
 an item. That your bits are fair and independent is up to you.
 
-These are only tested: that enough bits do reach every order, derangement and subset (by trying
+These are only tested: that enough bits reach every order, derangement and subset (by trying
 every short string of bits, for up to 6 or 8 items), the average costs above, and that the rules are
 the ones that "How each draw is made" describes (against a plain model, and recorded draws).
