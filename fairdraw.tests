@@ -174,3 +174,13 @@ test "bits that a draw ran out on go to no other draw, and aren't handed back" {
   expect bits.below(3) == 1
   expect bits.into_unused() == bools("0")
 }
+
+test "each problem's message says what went wrong" {
+  problem = each(Problem.all)
+  expect "{problem}" == match problem {
+    :out_of_bits => "the random bits ran out before the draw was finished"
+    :empty_range => "the range has no numbers to draw from"
+    :single_item => "a single item can't be deranged"
+    :impossible_size => "a subset's size has to be from 0 to the number of items"
+  }
+}
