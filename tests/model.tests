@@ -156,3 +156,81 @@ test "bits that arrive late give the same draws" (
   expect possible.map(request => answer(edit early, request)) == outcomes
   expect early.used() == late.used()
 }
+
+type Hundreds = Int where 2 <= it <= 700
+
+test "draws of hundreds agree with the model" (seed: u32, size: Hundreds, count: Hundreds) {
+  var generator = random.new(seed)
+  bytes = generator.bytes(20_000)
+  var bits = Bits(bytes), model = Model.new(bytes)
+  var shuffled = numbers(size), deranged = numbers(size)
+  bits.shuffle(edit shuffled)
+  expect shuffled == model.shuffle(size)
+  bits.derange(edit deranged)
+  expect deranged == model.derange(size)
+  expect bits.subset(numbers(size + count), count) == model.subset(size + count, count)
+  expect bits.subset_positions(size * 1_000_000, count) == model.subset(size * 1_000_000, count)
+  expect bits.used() == model.used
+}
+
+// The kind and sizes of a request, which a repeat has to share.
+fn shape(request: Request) -> Text {
+  match request {
+    :below(bound) => "one of {bound}"
+    :between(low, high) => "one of {i128(high) - low + 1}"
+    :shuffle(size) => "shuffle {size}"
+    :derange(size) => "derange {size}"
+    :subset(size, count) => "{count} of {size}"
+    :positions(size, count) => "{count} of {size}"
+  }
+}
+
+// These are few, so that one often repeats another, or only just differs from it.
+const similar_requests: List<Request> = [
+  :below(0),
+  :below(1),
+  :below(5),
+  :below(6),
+  :between(1, 6),
+  :shuffle(5),
+  :shuffle(6),
+  :derange(1),
+  :derange(5),
+  :derange(6),
+  :subset(6, 1),
+  :subset(6, 2),
+  :subset(6, 4),
+  :positions(6, 2),
+  :positions(5, 2),
+  :subset(5, 6),
+]
+
+test "a supply that keeps running out agrees with the model" (seed: u32) {
+  var generator = random.new(seed)
+  var bits = Bits([]), model = Model.new([]), ran_out: (Text, Int)? = none
+  for _ in 0..200 {
+    more = List.filled_by(generator.below(5), _ => generator.below(2) == 1)
+    bits.add_bools(more)
+    for bit in more {
+      model.digits.push(if bit { '1' } else { '0' })
+    }
+
+    request = similar_requests[generator.below(similar_requests.size)]
+    if is_possible(request) {
+      if ran_out.take() is some((earlier, start)) and earlier == shape(request) {
+        model.used = start
+      }
+
+      start = model.used
+      expected = some(model.answer(request)) catch _ { none }
+      expect (some(answer(edit bits, request)) catch :out_of_bits { none }) == expected
+      if expected is none { ran_out = (shape(request), start) }
+    } else {
+      expect answer(edit bits, request) fails :empty_range | :single_item | :impossible_size
+    }
+
+    expect bits.used() == model.used and bits.remaining() == model.digits.size - model.used
+  }
+
+  expect bits.into_unused() == model.digits.bytes[model.used..].map(digit => digit == '1')
+}
