@@ -3,8 +3,9 @@
 
 import ./core/draws { is_subset }
 import ./core/rules { Count, DerangementSize, Request, drawn }
-import ./proofs/counting { equal_runs_give_equal_odds, odds_after, odds_of_an_integer, strings }
+import ./proofs/counting { equal_runs_give_equal_odds, odds_after, odds_of_an_integer }
 import ./proofs/reading { draw_with_more_bits }
+import ./proofs/rolls { strings }
 import ./proofs/shuffles { one_run_for_an_order }
 import ./proofs/subsets { Natural, runs_for_a_subset }
 

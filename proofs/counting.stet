@@ -5,29 +5,14 @@
 // partway through a draw, the gap between two outcomes' odds is the gap between their numbers of
 // runs, times a weight. A draw that starts again adds nothing to the gap, by induction on the bits.
 
-import ../core/rules {
-  Count, Request, drawn_after, options, outcome_of, picked, steps, steps_before_a_read, with_pick,
-}
-
-// Each string of bits that has this length, once.
-pub spec fn strings(length: Int) -> [List<Bool>] {
-  claim if length >= 0 { result.size == 1 << length }
-
-  if length <= 0 { return [[]] }
-  starting_with(false, strings(length - 1)) + starting_with(true, strings(length - 1))
-}
-
-pub spec fn starting_with(bit: Bool, rests: [List<Bool>]) -> [List<Bool>] {
-  rests.map(rest => [bit] + rest)
+import ../core/rules { Count, Request, options, outcome_of, steps, steps_before_a_read, with_pick }
+import ./rolls {
+  Roll, accepted, bit_is_read, finished, pick_begins, rejected, strings, total_after,
 }
 
 // How many strings of this length take a draw from these choices to the outcome.
 pub spec fn odds_after(request: Request, choices: [Int], length: Int, outcome: [Int]) -> Int {
-  strings(length).count(bits => leads_to(request, choices, bits, outcome))
-}
-
-pub spec fn leads_to(request: Request, choices: [Int], bits: [Bool], outcome: [Int]) -> Bool {
-  drawn_after(request, choices, bits) is some(found) and found.outcome == outcome
+  total_after(request, choices, length, :reaching(outcome))
 }
 
 // How many runs of picks take a draw from these choices to the outcome, without starting again.
@@ -66,7 +51,7 @@ pub proof fn odds_of_an_integer(count: Count, length: Int, value: Int) {
   claim odds_after(:integer(count), [], length, [value]) == (1 << length) / count
 
   roll = Roll { request: :integer(count), choices: [], range: 1 }
-  pick_begins(roll, length, [value])
+  pick_begins(roll, length, :reaching([value]))
   total_of_an_integer(roll, length, value)
 }
 
@@ -85,31 +70,6 @@ spec fn weight(request: Request, step: Int, range: Int, length: Int) -> Int {
   }
 }
 
-// A draw that's partway through a pick, which so far has some value below range.
-spec data Roll { request: Request, choices: List<Int>, range: Int }
-
-spec fn Roll.is_valid(self) -> Bool { @choices.size < steps(@request) and @range >= 0 }
-
-spec fn Roll.count(self) -> Int { max(options(@request, @choices.size), 1) }
-
-spec fn Roll.leads_to(self, value: Int, bits: [Bool], outcome: [Int]) -> Bool {
-  picked(@count(), @range, value, bits) is some(pick)
-    and leads_to(@request, with_pick(@request, @choices, pick.value), pick.rest, outcome)
-}
-
-spec fn Roll.odds(self, value: Int, length: Int, outcome: [Int]) -> Int {
-  strings(length).count(bits => @leads_to(value, bits, outcome))
-}
-
-// The total odds, over the values below a limit.
-spec fn Roll.total(self, limit: Int, length: Int, outcome: [Int]) -> Int {
-  if limit <= 0 {
-    0
-  } else {
-    @total(limit - 1, length, outcome) + @odds(limit - 1, length, outcome)
-  }
-}
-
 proof fn gap_after(request: Request, choices: [Int], length: Int, a: [Int], b: [Int]) {
   require length >= 0, runs(request, [], a) == runs(request, [], b)
   claim odds_after(request, choices, length, a) - odds_after(request, choices, length, b)
@@ -118,28 +78,20 @@ proof fn gap_after(request: Request, choices: [Int], length: Int, a: [Int], b: [
   decreases (length, steps_before_a_read(request, choices), 2, 0)
 
   if choices.size >= steps(request) {
-    finished(request, choices, length, a)
-    finished(request, choices, length, b)  // The gap needs this of both outcomes.
+    finished(request, choices, length, :reaching(a))
+    finished(request, choices, length, :reaching(b))  // The gap needs this of both outcomes.
     return
   }
 
   roll = Roll { request, choices, range: 1 }
-  pick_begins(roll, length, a)
-  pick_begins(roll, length, b)
+  pick_begins(roll, length, :reaching(a))
+  pick_begins(roll, length, :reaching(b))
   gap_in_roll(roll, length, a, b)
-}
-
-spec fn Roll.rank(self) -> Int {
-  if @range == 1 {
-    steps_before_a_read(@request, @choices)
-  } else {
-    max(steps(@request) - @choices.size, 0) + 1
-  }
 }
 
 proof fn gap_in_roll(roll: Roll, length: Int, a: [Int], b: [Int]) {
   require roll.is_valid(), length >= 0, runs(roll.request, [], a) == runs(roll.request, [], b)
-  claim roll.total(roll.range, length, a) - roll.total(roll.range, length, b)
+  claim roll.total(roll.range, length, :reaching(a)) - roll.total(roll.range, length, :reaching(b))
     == (runs(roll.request, roll.choices, a) - runs(roll.request, roll.choices, b))
       * weight(roll.request, roll.choices.size, roll.range, length)
   decreases (length, roll.rank(), roll.range, roll.count() + 1)
@@ -147,12 +99,12 @@ proof fn gap_in_roll(roll: Roll, length: Int, a: [Int], b: [Int]) {
   range = roll.range
   if range >= roll.count() {
     gap_if_accepted(roll, roll.count(), length, a, b)
-    rejected(roll, range, length, a)
-    rejected(roll, range, length, b)  // The gap needs this of both outcomes.
+    rejected(roll, range, length, :reaching(a))
+    rejected(roll, range, length, :reaching(b))  // The gap needs this of both outcomes.
     gap_in_roll(Roll { ..roll, range: range - roll.count() }, length, a, b)
   } else {
-    bit_is_read(roll, range, length, a)
-    bit_is_read(roll, range, length, b)  // The gap needs this of both outcomes.
+    bit_is_read(roll, range, length, :reaching(a))
+    bit_is_read(roll, range, length, :reaching(b))  // The gap needs this of both outcomes.
     if length > 0 {
       gap_in_roll(Roll { ..roll, range: 2 * range }, length - 1, a, b)
     }
@@ -162,7 +114,7 @@ proof fn gap_in_roll(roll: Roll, length: Int, a: [Int], b: [Int]) {
 proof fn gap_if_accepted(roll: Roll, limit: Int, length: Int, a: [Int], b: [Int]) {
   require roll.is_valid(), length >= 0, runs(roll.request, [], a) == runs(roll.request, [], b)
   require 0 <= limit <= roll.count() <= roll.range
-  claim roll.total(limit, length, a) - roll.total(limit, length, b)
+  claim roll.total(limit, length, :reaching(a)) - roll.total(limit, length, :reaching(b))
     == (
       runs_below(roll.request, roll.choices, limit, a)
         - runs_below(roll.request, roll.choices, limit, b)
@@ -171,87 +123,24 @@ proof fn gap_if_accepted(roll: Roll, limit: Int, length: Int, a: [Int], b: [Int]
 
   if limit == 0 { return }
   gap_if_accepted(roll, limit - 1, length, a, b)
-  accepted(roll, limit - 1, length, a)
-  accepted(roll, limit - 1, length, b)
+  accepted(roll, limit - 1, length, :reaching(a))
+  accepted(roll, limit - 1, length, :reaching(b))
   gap_after(roll.request, with_pick(roll.request, roll.choices, limit - 1), length, a, b)
-}
-
-proof fn finished(request: Request, choices: [Int], length: Int, outcome: [Int]) {
-  require choices.size >= steps(request)
-  claim odds_after(request, choices, length, outcome)
-    == if outcome_of(request, choices) == outcome { strings(length).size } else { 0 }
-}
-
-proof fn pick_begins(roll: Roll, length: Int, outcome: [Int]) {
-  require roll.is_valid(), roll.range == 1
-  claim odds_after(roll.request, roll.choices, length, outcome) == roll.total(1, length, outcome)
-}
-
-proof fn accepted(roll: Roll, value: Int, length: Int, outcome: [Int]) {
-  require value < roll.count() <= roll.range
-  claim roll.odds(value, length, outcome)
-    == odds_after(roll.request, with_pick(roll.request, roll.choices, value), length, outcome)
-}
-
-proof fn rejected(roll: Roll, limit: Int, length: Int, outcome: [Int]) {
-  require roll.count() <= limit <= roll.range
-
-  spec excess = Roll { ..roll, range: roll.range - roll.count() }
-  claim roll.total(limit, length, outcome)
-    == roll.total(roll.count(), length, outcome)
-      + excess.total(limit - roll.count(), length, outcome)
-
-  if limit == roll.count() { return }
-  rejected(roll, limit - 1, length, outcome)
-  prove roll.odds(limit - 1, length, outcome)
-    == excess.odds(limit - 1 - roll.count(), length, outcome)
-}
-
-proof fn bit_is_read(roll: Roll, limit: Int, length: Int, outcome: [Int]) {
-  require 0 <= limit <= roll.range < roll.count(), length >= 0
-
-  spec doubled = Roll { ..roll, range: 2 * roll.range }
-  claim roll.total(limit, length, outcome)
-    == if length == 0 { 0 } else { doubled.total(2 * limit, length - 1, outcome) }
-
-  if limit == 0 { return }
-  bit_is_read(roll, limit - 1, length, outcome)
-  if length > 0 { split_on_first_bit(roll, limit - 1, length, outcome) }
-}
-
-proof fn split_on_first_bit(roll: Roll, value: Int, length: Int, outcome: [Int]) {
-  require roll.range < roll.count(), length > 0
-
-  spec doubled = Roll { ..roll, range: 2 * roll.range }
-  claim roll.odds(value, length, outcome)
-    == doubled.odds(2 * value, length - 1, outcome)
-      + doubled.odds(2 * value + 1, length - 1, outcome)
-
-  same_after_bit(roll, value, false, strings(length - 1), outcome)
-  same_after_bit(roll, value, true, strings(length - 1), outcome)
-}
-
-proof fn same_after_bit(roll: Roll, value: Int, bit: Bool, rests: [List<Bool>], outcome: [Int]) {
-  require roll.range < roll.count()
-
-  spec doubled = Roll { ..roll, range: 2 * roll.range }
-  spec next = 2 * value + if bit { 1 } else { 0 }
-  claim starting_with(bit, rests).count(bits => roll.leads_to(value, bits, outcome))
-    == rests.count(bits => doubled.leads_to(next, bits, outcome))
 }
 
 proof fn total_of_an_integer(roll: Roll, length: Int, value: Int) {
   require roll.request is :integer(_), roll.choices.is_empty(), roll.range >= 0
   require length >= 0, 0 <= value < roll.count()
-  claim roll.total(roll.range, length, [value]) == roll.range * (1 << length) / roll.count()
+  claim roll.total(roll.range, length, :reaching([value]))
+    == roll.range * (1 << length) / roll.count()
   decreases (length, roll.range)
 
   if roll.range >= roll.count() {
     one_value_is_accepted(roll, roll.count(), length, value)
-    rejected(roll, roll.range, length, [value])
+    rejected(roll, roll.range, length, :reaching([value]))
     total_of_an_integer(Roll { ..roll, range: roll.range - roll.count() }, length, value)
   } else {
-    bit_is_read(roll, roll.range, length, [value])
+    bit_is_read(roll, roll.range, length, :reaching([value]))
     if length > 0 {
       total_of_an_integer(Roll { ..roll, range: 2 * roll.range }, length - 1, value)
     }
@@ -261,10 +150,10 @@ proof fn total_of_an_integer(roll: Roll, length: Int, value: Int) {
 proof fn one_value_is_accepted(roll: Roll, limit: Int, length: Int, value: Int) {
   require roll.request is :integer(_), roll.choices.is_empty()
   require length >= 0, value >= 0, 0 <= limit <= roll.count() <= roll.range
-  claim roll.total(limit, length, [value]) == if value < limit { 1 << length } else { 0 }
+  claim roll.total(limit, length, :reaching([value])) == if value < limit { 1 << length } else { 0 }
 
   if limit == 0 { return }
   one_value_is_accepted(roll, limit - 1, length, value)
-  accepted(roll, limit - 1, length, [value])
-  finished(roll.request, [limit - 1], length, [value])
+  accepted(roll, limit - 1, length, :reaching([value]))
+  finished(roll.request, [limit - 1], length, :reaching([value]))
 }
