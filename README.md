@@ -83,6 +83,8 @@ laws about those rules.
 - **Every draw is exactly fair.** Among all the strings of bits of any one length, each permitted
   integer, order, derangement or subset comes from as many as any other. So a short supply is as
   fair as a long one. For an integer, that's its full share of the strings, rounded down.
+- **Every permitted outcome can come out,** at every size. Some string gives it as soon as there
+  are ⌈log2(n)⌉ bits for each pick below n.
 - **You only get a permitted outcome.** A number is in its range, a shuffle keeps each item once, a
   derangement also moves each one, and a subset has just the size that you asked for, with no
   position twice.
@@ -95,6 +97,5 @@ laws about those rules.
 The calls that take items are proved for the item types that this package uses, and never look at
 an item. That your bits are fair and independent is up to you.
 
-These are only tested: that enough bits reach every order, derangement and subset (by trying
-every short string of bits, for up to 6 or 8 items), the average costs above, and that the rules are
-the ones that "How each draw is made" describes (against a plain model, and recorded draws).
+These are only tested: the average costs above, and that the rules are the ones that "How each draw
+is made" describes (against a plain model, and recorded draws).

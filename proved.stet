@@ -4,6 +4,10 @@
 import ./core/draws { is_subset }
 import ./core/rules { Count, DerangementSize, Request, drawn }
 import ./proofs/counting { equal_runs_give_equal_odds, odds_after, odds_of_an_integer }
+import ./proofs/outcomes { permits, runs_for_an_outcome }
+import ./proofs/reaching {
+  a_run_has_a_string, digits, digits_between, doublings_are_a_logarithm, fewest_are_digits,
+}
 import ./proofs/reading { draw_with_more_bits }
 import ./proofs/rolls { strings }
 import ./proofs/shuffles { one_run_for_an_order }
@@ -57,6 +61,32 @@ pub proof fn subsets_are_fair(
   runs_for_a_subset(population, count, a)
   runs_for_a_subset(population, count, b)  // So both have as many runs of picks.
   equal_runs_give_equal_odds(:subset(population, count), length, a, b)
+}
+
+// The bits that a draw takes if nothing is rejected: log2(n), rounded up, for each pick below n.
+pub spec fn fewest_bits(request: Request) -> Int {
+  match request {
+    :integer(count) => digits(count)
+    :shuffle(size) => digits_between(0, size)
+    :derangement(size) => digits_between(0, size)
+    :subset(population, count) => digits_between(max(count, population - count), population)
+  }
+}
+
+pub proof fn digits_are_a_logarithm(count: Count) {
+  claim count <= 1 << digits(count) < 2 * count
+
+  doublings_are_a_logarithm(1, count)
+}
+
+// Equal odds could all be 0. With that many bits or more, none is.
+pub proof fn every_outcome_can_be_drawn(request: Request, length: Size, outcome: [Int]) {
+  require permits(request, outcome), length >= fewest_bits(request)
+  claim odds(request, length, outcome) > 0
+
+  runs_for_an_outcome(request, outcome)
+  fewest_are_digits(request, 0)
+  a_run_has_a_string(request, [], length, outcome)
 }
 
 // A draw doesn't depend on the bits that it leaves, so they're still fair.
