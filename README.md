@@ -40,8 +40,8 @@ bits. A draw that fails leaves your items as they were.
 
 ## Running out
 No number of bits is always enough, since some tries have to be rejected. On average, a number below
-n takes under log2(n) + 2 bits, a shuffle of 52 cards about 278, and a derangement of them about
-510.
+n takes under log2(n) + 2 bits, a shuffle of 52 cards about 278, a derangement of them about 510,
+and a hand of 5 of them about 33. A sample of 25 from a million takes about 506.
 
 A draw that runs out fails with `:out_of_bits`. Add more and repeat it, and you get just what you'd
 have got if all the bits had been there from the start. A repeat begins its work again, so add more
@@ -85,6 +85,8 @@ laws about those rules.
   fair as a long one. For an integer, that's its full share of the strings, rounded down.
 - **Every permitted outcome can come out,** at every size. Some string gives it as soon as there
   are ⌈log2(n)⌉ bits for each pick below n.
+- **The expected cost is modest.** An integer, a shuffle or a subset takes on average at most
+  ⌈log2(n)⌉ + 1 bits for each pick below n.
 - **You only get a permitted outcome.** A number is in its range, a shuffle keeps each item once, a
   derangement also moves each one, and a subset has just the size that you asked for, with no
   position twice.
@@ -97,5 +99,5 @@ laws about those rules.
 The calls that take items are proved for the item types that this package uses, and never look at
 an item. That your bits are fair and independent is up to you.
 
-These are only tested: the average costs above, and that the rules are the ones that "How each draw
+These are only tested: the figures under "Running out", and that the rules are the ones that "How each draw
 is made" describes (against a plain model, and recorded draws).

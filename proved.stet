@@ -3,13 +3,14 @@
 
 import ./core/draws { is_subset }
 import ./core/rules { Count, DerangementSize, Request, drawn }
+import ./proofs/costs { one_try_is_cheap, spent_after }
 import ./proofs/counting { equal_runs_give_equal_odds, odds_after, odds_of_an_integer }
 import ./proofs/outcomes { permits, runs_for_an_outcome }
 import ./proofs/reaching {
   a_run_has_a_string, digits, digits_between, doublings_are_a_logarithm, fewest_are_digits,
 }
 import ./proofs/reading { draw_with_more_bits }
-import ./proofs/rolls { strings }
+import ./proofs/rolls { scored, strings }
 import ./proofs/shuffles { one_run_for_an_order }
 import ./proofs/subsets { Natural, runs_for_a_subset }
 
@@ -87,6 +88,55 @@ pub proof fn every_outcome_can_be_drawn(request: Request, length: Size, outcome:
   runs_for_an_outcome(request, outcome)
   fewest_are_digits(request, 0)
   a_run_has_a_string(request, [], length, outcome)
+}
+
+// The bits that a request uses, which are all of them if it runs out.
+pub spec fn cost(request: Request, bits: [Bool]) -> Int {
+  if drawn(request, bits) is some(found) { bits.size - found.rest.size } else { bits.size }
+}
+
+// Whether a request uses at most this many bits, on average over the strings of this length. If
+// that's so at every length, it's the expected cost with no limit on the bits.
+pub spec fn averages_at_most(request: Request, length: Size, budget: Int) -> Bool {
+  claim result == (spent_after(request, [], length) <= budget * (1 << length)) by {
+    sum_bounds(
+      strings(length),
+      bits => cost(request, bits) + scored(request, [], bits, :bits_left),
+      length,
+      length,
+    )
+  }
+
+  strings(length).sum(bits => cost(request, bits)) <= budget * strings(length).size
+}
+
+// Rejections add at most one bit to each pick, on average.
+pub proof fn integers_are_cheap(count: Count, length: Size) {
+  claim averages_at_most(:integer(count), length, digits(count) + 1)
+
+  fewest_are_digits(:integer(count), 0)
+  one_try_is_cheap(:integer(count), length)
+}
+
+pub proof fn shuffles_are_cheap(size: Size, length: Size) {
+  claim averages_at_most(:shuffle(size), length, fewest_bits(:shuffle(size)) + size)
+
+  fewest_are_digits(:shuffle(size), 0)
+  one_try_is_cheap(:shuffle(size), length)
+}
+
+pub proof fn subsets_are_cheap(population: Natural, count: Natural, length: Size) {
+  require count <= population
+
+  spec picks = min(count, population - count)
+  claim averages_at_most(
+    :subset(population, count),
+    length,
+    fewest_bits(:subset(population, count)) + picks,
+  )
+
+  fewest_are_digits(:subset(population, count), 0)
+  one_try_is_cheap(:subset(population, count), length)
 }
 
 // A draw doesn't depend on the bits that it leaves, so they're still fair.

@@ -24,6 +24,16 @@ test "shuffling 52 cards takes about 278 bits, and deranging them about 510" {
   expect 490.0 < average_bits((edit bits) => bits.derange(edit deck)) < 530.0
 }
 
+test "drawing 5 of 52 cards takes about 33 bits, and so does drawing all but 5" {
+  count = each(5, 47)
+  deck = List.filled_by(52, card => card)
+  expect 32.5 < average_bits((edit bits) => { _ = bits.subset(deck, count) }) < 33.5
+}
+
+test "drawing 25 of a million takes about 506 bits" {
+  expect 505.5 < average_bits((edit bits) => { _ = bits.subset_positions(1_000_000, 25) }) < 507.5
+}
+
 test "a million items can be deranged, and half of them drawn" {
   set_time_limit(120s)
   var bits = plenty(30_000_000), items = List.filled_by(1_000_000, position => position)
