@@ -86,7 +86,7 @@ laws about those rules.
 - **Every permitted outcome can come out,** at every size. Some string gives it as soon as there
   are ⌈log2(n)⌉ bits for each pick below n.
 - **The expected cost is modest.** An integer, a shuffle or a subset takes on average at most
-  ⌈log2(n)⌉ + 1 bits for each pick below n.
+  ⌈log2(n)⌉ + 1 bits for each pick below n, and a derangement at most three times a shuffle's bound.
 - **You only get a permitted outcome.** A number is in its range, a shuffle keeps each item once, a
   derangement also moves each one, and a subset has just the size that you asked for, with no
   position twice.

@@ -10,6 +10,7 @@ import ./proofs/reaching {
   a_run_has_a_string, digits, digits_between, doublings_are_a_logarithm, fewest_are_digits,
 }
 import ./proofs/reading { draw_with_more_bits }
+import ./proofs/restarts { three_tries_are_enough }
 import ./proofs/rolls { scored, strings }
 import ./proofs/shuffles { one_run_for_an_order }
 import ./proofs/subsets { Natural, runs_for_a_subset }
@@ -137,6 +138,14 @@ pub proof fn subsets_are_cheap(population: Natural, count: Natural, length: Size
 
   fewest_are_digits(:subset(population, count), 0)
   one_try_is_cheap(:subset(population, count), length)
+}
+
+// A derangement costs at most as much as three shuffles may.
+pub proof fn derangements_are_cheap(size: DerangementSize, length: Size) {
+  claim averages_at_most(:derangement(size), length, 3 * (fewest_bits(:shuffle(size)) + size))
+
+  fewest_are_digits(:derangement(size), 0)
+  three_tries_are_enough(size, length)
 }
 
 // A draw doesn't depend on the bits that it leaves, so they're still fair.
