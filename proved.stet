@@ -3,8 +3,10 @@
 
 import ./core/draws { is_subset }
 import ./core/rules { Count, DerangementSize, Request, drawn }
+import ./core/series { Call, Reply, replies }
 import ./proofs/costs { one_try_is_cheap, spent_after }
 import ./proofs/counting { equal_runs_give_equal_odds, odds_after, odds_of_an_integer }
+import ./proofs/independence { alike_replies_have_equal_odds, are_alike }
 import ./proofs/outcomes { permits, runs_for_an_outcome }
 import ./proofs/reaching {
   a_run_has_a_string, digits, digits_between, doublings_are_a_logarithm, fewest_are_digits,
@@ -166,4 +168,16 @@ pub proof fn a_repeat_reads_further(request: Request, bits: [Bool], more: [Bool]
   claim if drawn(request, bits + more) is some(found) { found.rest.size < more.size }
 
   draw_with_more_bits(request, [], bits, more)
+}
+
+// In any series of calls, every way to fill in the outcomes has the same odds, given all else that
+// the caller sees: which requests ran out, and how many bits remained. So draws are independent,
+// and one that follows a run-out is fair, whether or not it repeats the request. A caller who
+// chooses each call by the earlier replies still makes some such series.
+pub proof fn a_series_is_fair(calls: [Call], length: Size, a: [Reply], b: [Reply]) {
+  require are_alike(calls, a, b)
+  claim strings(length).count(bits => replies(calls, 0, bits) == a)
+    == strings(length).count(bits => replies(calls, 0, bits) == b)
+
+  alike_replies_have_equal_odds(calls, 0, length, a, b)
 }

@@ -45,6 +45,6 @@ proof fn pick_with_more_bits(count: Int, range: Int, value: Int, bits: [Bool], m
   }
 }
 
-proof fn rest_only_shrinks(request: Request, choices: [Int], bits: [Bool]) {
+pub proof fn rest_only_shrinks(request: Request, choices: [Int], bits: [Bool]) {
   claim if drawn_after(request, choices, bits) is some(found) { found.rest.size <= bits.size }
 }
