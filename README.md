@@ -83,6 +83,10 @@ laws about those rules.
 - **Every draw is exactly fair.** Among all the strings of bits of any one length, each permitted
   integer, order, derangement or subset comes from as many as any other. So a short supply is as
   fair as a long one. For an integer, that's its full share of the strings, rounded down.
+- **Draws are independent, and stay fair after running out.** Take any series of requests to one
+  supply, with bits added between them, and any record of which ran out and how many bits each
+  left. Every way to fill in the outcomes comes from as many strings as any other. That covers a
+  request that's repeated after running out, and a different one that follows it.
 - **Every permitted outcome can come out,** at every size. Some string gives it as soon as there
   are ⌈log2(n)⌉ bits for each pick below n.
 - **The expected cost is modest.** An integer, a shuffle or a subset takes on average at most

@@ -210,7 +210,7 @@ fn Bits.finish(edit self) { @unfinished = none }
 // The claims above are written in terms of these definitions, which are never compiled.
 
 // The bits that a request would be drawn from.
-spec fn Bits.supply_for(self, request: Request) -> [Bool] {
+internal spec fn Bits.supply_for(self, request: Request) -> [Bool] {
   if @unfinished is some(draw) and draw.request == request {
     @tape.bits()[draw.start..]
   } else {
@@ -225,7 +225,7 @@ spec fn Bits.outcome(self, request: Request) -> [Int] {
 
 // Whether a request succeeded or ran out as the rules say. If it succeeded, it leaves just the bits
 // that it didn't read. If it ran out, it leaves its bits for a repeat, and none for anything else.
-spec fn Bits.has_drawn(self, before: Bits, request: Request, has_succeeded: Bool) -> Bool {
+internal spec fn Bits.has_drawn(self, before: Bits, request: Request, has_succeeded: Bool) -> Bool {
   supply = before.supply_for(request)
   @tape.bits() == before.tape.bits() and match drawn(request, supply) {
     some(found) => has_succeeded

@@ -8,6 +8,7 @@ import ./proofs/costs { one_try_is_cheap, spent_after }
 import ./proofs/counting { equal_runs_give_equal_odds, odds_after, odds_of_an_integer }
 import ./proofs/independence { alike_replies_have_equal_odds, are_alike }
 import ./proofs/outcomes { permits, runs_for_an_outcome }
+import ./proofs/playing { Answer, is_possible, play, reply_of }
 import ./proofs/reaching {
   a_run_has_a_string, digits, digits_between, doublings_are_a_logarithm, fewest_are_digits,
 }
@@ -180,4 +181,15 @@ pub proof fn a_series_is_fair(calls: [Call], length: Size, a: [Reply], b: [Reply
     == strings(length).count(bits => replies(calls, 0, bits) == b)
 
   alike_replies_have_equal_odds(calls, 0, length, a, b)
+}
+
+// Those are the replies that a real supply gives. They're always ones that the law above covers, so
+// if any bits give them, then as many give each other way to fill in the outcomes.
+pub fn real_answers(calls: [Call], bits: [Bool]) -> List<Answer?> {
+  proved require every call in calls { is_possible(call.request) }
+
+  spec seen = replies(calls, 0, bits)
+  claim result.map(answer => reply_of(answer)) == seen and are_alike(calls, seen, seen)
+
+  play(calls, bits)
 }

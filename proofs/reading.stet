@@ -48,3 +48,24 @@ proof fn pick_with_more_bits(count: Int, range: Int, value: Int, bits: [Bool], m
 pub proof fn rest_only_shrinks(request: Request, choices: [Int], bits: [Bool]) {
   claim if drawn_after(request, choices, bits) is some(found) { found.rest.size <= bits.size }
 }
+
+pub proof fn rest_is_a_suffix(request: Request, choices: [Int], bits: [Bool]) {
+  claim if drawn_after(request, choices, bits) is some(found) {
+    found.rest.size <= bits.size and found.rest == bits[bits.size - found.rest.size..]
+  }
+
+  decreases (bits.size, steps_before_a_read(request, choices))
+
+  if choices.size >= steps(request) { return }
+  pick_leaves_a_suffix(options(request, choices.size), 1, 0, bits)
+  if picked(options(request, choices.size), 1, 0, bits) is some(pick) {
+    rest_is_a_suffix(request, with_pick(request, choices, pick.value), pick.rest)
+  }
+}
+
+proof fn pick_leaves_a_suffix(count: Int, range: Int, value: Int, bits: [Bool]) {
+  require count >= 1
+  claim if picked(count, range, value, bits) is some(pick) {
+    pick.rest == bits[bits.size - pick.rest.size..]
+  }
+}
