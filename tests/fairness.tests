@@ -80,3 +80,52 @@ test "a draw is fair after one that ran out, whether or not it's the same reques
     [bits.below(bound)]
   })
 }
+
+// A small request of each kind, and how many outcomes it has.
+table Kind    | outcomes: Int {
+  integer     | 5
+  shuffle     | 6
+  derangement | 2
+  subset      | 3
+}
+
+fn draw(edit bits: Bits, kind: Kind) -> List<Int> fails Problem {
+  var items = numbers(3)
+  match kind {
+    :integer => return [bits.below(5)]
+    :shuffle => bits.shuffle(edit items)
+    :derangement => bits.derange(edit items)
+    :subset => return bits.subset(items, 2)
+  }
+
+  items
+}
+
+test "draws of any two kinds are independent" {
+  first = each(Kind.all)
+  second = each(Kind.all)
+  expect_fair(first.outcomes * second.outcomes, 10, (edit bits) => {
+    draw(edit bits, first) + draw(edit bits, second)
+  })
+}
+
+test "a draw of any kind is fair after one of any kind ran out" {
+  first = each(Kind.all)
+  second = each(Kind.all)
+  early = each(2, 4)
+  expect_fair(second.outcomes, 10, (edit all) => {
+    supply = replace(edit all, Bits([])).into_unused()
+    var bits = Bits.from_bools(supply.first_items(early))
+    has_run_out = {
+      _ = draw(edit bits, first)
+      false
+    } catch :out_of_bits {
+      true
+    }
+
+    // Only the strings on which the first draw ran out are counted.
+    if not has_run_out { fail Problem.out_of_bits }
+    bits.add_bools(supply[min(early, supply.size)..])
+    draw(edit bits, second)
+  })
+}
