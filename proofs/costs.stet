@@ -89,8 +89,6 @@ pub proof fn stays_in_budget(request: Request, length: Int, budget: Int) {
 proof fn cancel(runs: Int, spent: Int, strings: Int, bound: Int, budget: Int) {
   require runs >= 1, strings >= 0, runs * spent <= strings * bound, bound <= runs * budget
   claim spent <= strings * budget
-
-  mul_monotonic(bound, runs * budget, strings)
 }
 
 proof fn cost_after(request: Request, choices: [Int], length: Int, budget: Int) {
@@ -137,14 +135,7 @@ proof fn cost_in_roll(roll: Roll, length: Int, budget: Int) {
     cost_in_roll(excess, length, budget)
     few_doublings(range - count, count)
     mul_monotonic((range - count) * doublings(range - count, count), count, runs * (1 << length))
-    mul_monotonic(
-      all_runs(roll.request, roll.choices.size + 1) * spent_in(roll, count, length),
-      (1 << length) * bound_if_accepted(roll, count, budget),
-      count,
-    )
     prove runs * spent_in(roll, count, length) <= (1 << length) * count * later
-    prove spent_in(roll, range, length)
-      == spent_in(roll, count, length) + spent_in(excess, range - count, length)
   } else {
     bit_is_read(roll, range, length, :bits_left)
     if length > 0 {
@@ -153,8 +144,6 @@ proof fn cost_in_roll(roll: Roll, length: Int, budget: Int) {
       prove 1 << length == 2 * (1 << (length - 1))
       prove spent_in(roll, range, length)
         == spent_in(doubled, 2 * range, length - 1) + range * (1 << length)
-    } else {
-      prove later >= 0
     }
   }
 }
@@ -226,5 +215,4 @@ proof fn none_restart_below(request: Request, choices: [Int], limit: Int) {
 
   if limit == 0 { return }
   none_restart_below(request, choices, limit - 1)
-  only_derangements_restart(request, with_pick(request, choices, limit - 1))
 }

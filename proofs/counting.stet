@@ -124,7 +124,7 @@ proof fn gap_if_accepted(roll: Roll, limit: Int, length: Int, a: [Int], b: [Int]
   if limit == 0 { return }
   gap_if_accepted(roll, limit - 1, length, a, b)
   accepted(roll, limit - 1, length, :reaching(a))
-  accepted(roll, limit - 1, length, :reaching(b))
+  accepted(roll, limit - 1, length, :reaching(b))  // The gap needs this of both outcomes.
   gap_after(roll.request, with_pick(roll.request, roll.choices, limit - 1), length, a, b)
 }
 

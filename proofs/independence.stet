@@ -42,8 +42,6 @@ pub proof fn alike_replies_have_equal_odds(
 
   call = calls.first() else return
   size = (held + call.added).clamp(0, length)
-  prove is_alike(call.request, a[0], b[0])
-  prove are_alike(calls[1..], a[1..], b[1..])
   if a[0] is :drew(one, left) and b[0] is :drew(other, _) {
     odds_after_a_draw(calls, held, length, a, one, left)
     odds_after_a_draw(calls, held, length, b, other, left)
@@ -52,13 +50,12 @@ pub proof fn alike_replies_have_equal_odds(
       alike_replies_have_equal_odds(calls[1..], left, length - (size - left), a[1..], b[1..])
     }
   } else if is_repeated(calls) {
-    prove is_alike(calls[1].request, a[1], b[1])
     odds_of_a_repeat(calls, held, length, a)
-    odds_of_a_repeat(calls, held, length, b)
+    odds_of_a_repeat(calls, held, length, b)  // So the run-out adds no factor to either.
     alike_replies_have_equal_odds(calls[1..], size, length, a[1..], b[1..])
   } else {
     odds_after_giving_up(calls, held, length, a)
-    odds_after_giving_up(calls, held, length, b)
+    odds_after_giving_up(calls, held, length, b)  // So both have the same first factor.
     alike_replies_have_equal_odds(calls[1..], 0, length - size, a[1..], b[1..])
   }
 }
@@ -174,7 +171,6 @@ proof fn draw_on_a_prefix(request: Request, bits: [Bool], short: Int, long: Int)
   }
 
   draw_with_more_bits(request, [], bits[..short], bits[short..long])
-  prove bits[..short] + bits[short..long] == bits[..long]
 }
 
 // So the number of bits that a draw used says nothing about its outcome.
@@ -183,11 +179,11 @@ proof fn ends_are_fair(request: Request, length: Int, a: [Int], b: [Int]) {
   claim ends(request, length, a) == ends(request, length, b)
 
   runs_for_an_outcome(request, a)
-  runs_for_an_outcome(request, b)
+  runs_for_an_outcome(request, b)  // So both have as many runs of picks.
   equal_runs_give_equal_odds(request, length, a, b)
   if length > 0 { equal_runs_give_equal_odds(request, length - 1, a, b) }
   ends_from_odds(request, length, a)
-  ends_from_odds(request, length, b)
+  ends_from_odds(request, length, b)  // So both are the same difference of odds.
 }
 
 proof fn ends_from_odds(request: Request, length: Int, outcome: [Int]) {
@@ -196,7 +192,6 @@ proof fn ends_from_odds(request: Request, length: Int, outcome: [Int]) {
     == odds_after(request, [], length, outcome)
       - if length == 0 { 0 } else { 2 * odds_after(request, [], length - 1, outcome) }
 
-  odds_are_a_count(request, length, outcome)
   if length == 0 {
     rest_only_shrinks(request, [], [])
     return
@@ -287,7 +282,7 @@ proof fn strings_are_pairs(front_size: Int, back_size: Int) {
   strings_are_pairs(front_size - 1, back_size)
   pairs_join(starting_with(false, fronts), starting_with(true, fronts), strings(back_size))
   pairs_after_a_bit(false, fronts, strings(back_size))
-  pairs_after_a_bit(true, fronts, strings(back_size))
+  pairs_after_a_bit(true, fronts, strings(back_size))  // This is the other half of the fronts.
 }
 
 proof fn pairs_join(a: [List<Bool>], b: [List<Bool>], backs: [List<Bool>]) {

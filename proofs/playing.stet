@@ -32,11 +32,10 @@ pub fn play(calls: [Call], bits: [Bool]) -> List<Answer?> {
   claim every at, call in calls { is_permitted(call.request, result[at]) }
 
   var supply = Bits.from_bools([]), added = 0, answers = List<Answer?>()
-  spec var start = 0
+  spec var start = 0  // This is where the next request will begin to read.
   for at, call in calls {
     invariant answers.size == at
       and every done in 0..at { is_permitted(calls[done].request, answers[done]) }
-    invariant 0 <= start <= added <= bits.size
     invariant if at < calls.size { supply.supply_for(calls[at].request) == bits[start..added] }
     invariant answers.map(answer => reply_of(answer))
         + replies(calls[at..], added - start, bits[start..])
@@ -44,8 +43,6 @@ pub fn play(calls: [Call], bits: [Bool]) -> List<Answer?> {
 
     end = min(added + call.added, bits.size)
     supply.add_bools(bits[added..end])
-    prove supply.supply_for(call.request) == bits[start..end]
-    prove bits[start..][..end - start] == bits[start..end]
     proof rest_is_a_suffix(call.request, [], bits[start..end])
     answer = ask(edit supply, call.request)
     spec next = if answer is some(found) {
@@ -56,8 +53,6 @@ pub fn play(calls: [Call], bits: [Bool]) -> List<Answer?> {
       end
     }
 
-    prove bits[start..][next - start..] == bits[next..]
-    prove calls[at..][1..] == calls[at + 1..]
     prove replies(calls[at..], added - start, bits[start..])
       == [reply_of(answer)] + replies(calls[at + 1..], end - next, bits[next..])
     answers.push(answer)

@@ -27,10 +27,7 @@ pub proof fn a_run_has_a_string(request: Request, choices: [Int], length: Int, o
   claim odds_after(request, choices, length, outcome) > 0
   decreases (max(steps(request) - choices.size, 0), 2, 0)
 
-  if choices.size >= steps(request) {
-    finished(request, choices, length, :reaching(outcome))
-    return
-  }
+  if choices.size >= steps(request) { return }
 
   roll = Roll { request, choices, range: 1 }
   pick_begins(roll, length, :reaching(outcome))
@@ -104,15 +101,4 @@ pub proof fn fewest_are_digits(request: Request, step: Int) {
 
   if step >= steps(request) { return }
   fewest_are_digits(request, step + 1)
-  if request is :subset(population, _) {
-    first_digits(population - steps(request) + step, population)
-  }
-}
-
-proof fn first_digits(low: Int, high: Int) {
-  require low < high
-  claim digits_between(low, high) == digits(low + 1) + digits_between(low + 1, high)
-  decreases high - low
-
-  if low + 1 < high { first_digits(low, high - 1) }
 }

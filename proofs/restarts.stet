@@ -15,7 +15,6 @@ pub proof fn three_tries_are_enough(size: DerangementSize, length: Int) {
   all_are_unmoved(size)
   all_runs_are_orders(request, 0)
   a_third_are_derangements(size)
-  mul_monotonic(all_runs(request, 0), 3 * orders(size, size), allowance(request, 0))
   stays_in_budget(request, length, 3 * allowance(request, 0))
 }
 
@@ -43,8 +42,6 @@ proof fn place_one_of_the_few(size: Int, few: Int) {
   require 1 <= few <= size
   claim orders(size, few)
     == (few - 1) * orders(size - 1, few - 2) + (size - few) * orders(size - 1, few - 1)
-
-  place_a_free_item(size, few - 1)
 }
 
 proof fn a_third_are_derangements(size: Int) {
@@ -54,22 +51,14 @@ proof fn a_third_are_derangements(size: Int) {
 
   if size == 0 { return }
   place_one_of_the_few(size, size)
-  if size == 2 { return }
-  if size == 3 {
-    prove orders(2, 1) == 1 by { unfold orders(2, 1) 3 }
-    prove product(0, 3) == 6 by { unfold product(0, 3) 4 }
-    return
-  }
+  if size <= 3 { return }
 
   a_third_are_derangements(size - 1)
   a_third_are_derangements(size - 2)
-  prove orders(size - 1, size - 2) == orders(size - 1, size - 1) + orders(size - 2, size - 2)
-  prove product(0, size) == (size - 1) * (product(0, size - 1) + product(0, size - 2))
-  mul_monotonic(
-    product(0, size - 1) + product(0, size - 2),
-    3 * orders(size - 1, size - 2),
-    size - 1,
-  )
+
+  // Derangements and all orders both grow by the same rule, from the two sizes below.
+  prove orders(size, size) == (size - 1) * (orders(size - 1, size - 1) + orders(size - 2, size - 2))
+  prove product(0, size) == (size - 1) * (product(0, size - 1) + product(0, size - 2))  // Likewise.
 }
 
 // How many positions from low up to high still have their own item.
@@ -98,7 +87,7 @@ proof fn restarts_after(request: Request, swaps: [Int]) {
   if swaps.has(step) {
     place_a_free_item(size - step, unmoved(swaps, step, size))
   } else {
-    place_one_of_the_few(size - step, unmoved(swaps, step, size))
+    place_one_of_the_few(size - step, unmoved(swaps, step, size))  // Its own item is still there.
   }
 }
 
