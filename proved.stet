@@ -26,6 +26,13 @@ pub spec fn odds(request: Request, length: Int, outcome: [Int]) -> Int {
   strings(length).count(bits => drawn(request, bits) is some(found) and found.outcome == outcome)
 }
 
+// No string is missed or counted twice.
+pub proof fn every_string_is_counted(bits: [Bool]) {
+  claim strings(bits.size).count_of(bits) == 1
+
+  if bits.size > 0 { every_string_is_counted(bits[1..]) }
+}
+
 // Each integer gets exactly its share of the strings, rounded down.
 pub proof fn integers_are_fair(count: Count, length: Size, value: Int) {
   require 0 <= value < count
