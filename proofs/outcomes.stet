@@ -2,7 +2,7 @@
 
 import ../core/draws { is_subset }
 import ../core/rules { Request }
-import ./counting { equal_runs_give_equal_odds, odds_after, odds_of_an_integer, runs, runs_below }
+import ./counting { runs, runs_below }
 import ./shuffles { one_run_for_an_order, permits_order }
 import ./subsets { product, runs_for_a_subset }
 

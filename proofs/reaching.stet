@@ -3,7 +3,7 @@
 
 import ../core/rules { Request, options, steps, with_pick }
 import ./counting { odds_after, runs, runs_below }
-import ./rolls { Roll, accepted, bit_is_read, finished, pick_begins, rejected }
+import ./rolls { Roll, accepted, bit_is_read, pick_begins, rejected }
 
 // How many times a range has to be doubled to reach a count.
 pub spec fn doublings(range: Int, count: Int) -> Int {

@@ -1,7 +1,7 @@
 // At least a third of all orders are derangements, so a derangement takes at most three tries on
 // average.
 
-import ../core/rules { DerangementSize, Request, steps, with_pick }
+import ../core/rules { DerangementSize, Request, steps }
 import ./costs { all_runs, allowance, restarts, restarts_below, spent_after, stays_in_budget }
 import ./subsets { product }
 
