@@ -8,7 +8,8 @@
   is refused.
 
 ## Rules that must always hold
-1. With fair, independent bits, every permitted outcome is exactly as likely as every other.
+1. With fair, independent bits, every permitted outcome is exactly as likely as every other,
+   whatever I drew before. Each one can come out, and a draw's expected cost in bits is modest.
 2. I only get a permitted outcome: a number in my range, all of my items once each, nobody in their
    old position after a derangement, and a subset of just the size that I asked for.
 3. The same bits and requests give me the same results and use as many bits, on any machine.

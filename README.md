@@ -79,7 +79,7 @@ This is enough to repeat a draw in another language, and it won't change. Positi
 
 ## What's proved
 fairdraw.stet proves that every call follows the rules in core/rules.stet, and proved.stet has the
-laws about those rules.
+laws about those rules. core/series.stet extends them to a series of calls.
 - **Every draw is exactly fair.** Among all the strings of bits of any one length, each permitted
   integer, order, derangement or subset comes from as many as any other. So a short supply is as
   fair as a long one. For an integer, that's its full share of the strings, rounded down.
@@ -101,7 +101,20 @@ laws about those rules.
 - **Every draw ends, and no call panics,** short of running out of memory.
 
 The calls that take items are proved for the item types that this package uses, and never look at
-an item. That your bits are fair and independent is up to you.
+an item. That your bits are fair and independent is up to you. The laws count strings of each finite
+length, and a cost counts all the bits of a draw that runs out. The law for a series is proved of
+`add_bools`, `between`, `shuffle`, `derange` and `subset_positions`, and `add_bytes`, `below` and
+`subset` are each proved to follow the same rule as their counterpart.
 
-These are only tested: the figures under "Running out", and that the rules are the ones that "How each draw
-is made" describes (against a plain model, and recorded draws).
+These are only tested:
+- **That the rules are the ones in "How each draw is made",** and that a byte is read from its
+  highest bit. Draws are compared with a plain model for hundreds of items, and with recorded draws
+  from a separate program: 52 cards in full, and lists and samples of up to 70,000 by their hashes.
+- **That machines agree.** The recorded draws are made natively, as JavaScript and as Wasm.
+- **The costs given for cards and samples** under "Running out". The proved bounds are higher: 301
+  bits to shuffle 52 cards, and 903 to derange them. Time and memory aren't bounded by any proof.
+- **That a supply can't be copied, rewound, or used after `into_unused`.** The compiler enforces it,
+  and test/misuse.sh checks that such programs are refused.
+- **The wording of each failure's message.**
+
+To check it all, run `stet prove --thorough` and `stet test --thorough --scripts`.
