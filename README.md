@@ -29,7 +29,7 @@ demo/main.stet is a longer program, which replays its draws if you give it the b
 | `between(low, high)` | Draws a number from `low` to `high`, including both. Any Ints will do. |
 | `shuffle(edit items)` | Puts items of any type in a random order. |
 | `derange(edit items)` | Does the same, so that none keeps its position. Equal items may trade places. |
-| `subset(items, count)` | Returns copies of `count` of the items, in their original order. |
+| `subset(items, count)` | Returns copies of `count` of the items, in their original order. If they can't be copied, use `subset_positions`. |
 | `subset_positions(population, count)` | Returns the positions that `subset` would draw, from 0, in rising order. Its time and memory depend only on `count`. |
 | `add_bytes(bytes)`, `add_bools(bools)` | Adds bits to the end of the supply. |
 | `used()`, `remaining()` | Counts bits. |

@@ -123,7 +123,7 @@ pub fn Bits.between(edit self, low: Int, high: Int) -> Int fails Problem {
 }
 
 // Puts the items in a random order. If it fails, they're left as they were.
-pub fn Bits.shuffle<T>(edit self, edit items: [T]) fails Problem {
+pub fn Bits.shuffle<T: Any>(edit self, edit items: [T]) fails Problem {
   claim is_permutation(items, old items)
   claim if fails {
     fails :out_of_bits and @remaining() == 0 and identical(items, old items)
@@ -145,7 +145,7 @@ pub fn Bits.shuffle<T>(edit self, edit items: [T]) fails Problem {
 
 // Puts the items in a random order in which none keeps its position. Equal items are told apart by
 // position, so they may trade places. If it fails, they're left as they were.
-pub fn Bits.derange<T>(edit self, edit items: [T]) fails Problem {
+pub fn Bits.derange<T: Any>(edit self, edit items: [T]) fails Problem {
   claim if succeeds {
     orders.is_derangement(items, old items, (old self).outcome(:derangement(items.size)))
   }

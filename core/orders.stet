@@ -3,7 +3,7 @@
 
 must not panic
 
-pub fn apply_swaps<T>(edit items: [T], swaps: [Int]) {
+pub fn apply_swaps<T: Any>(edit items: [T], swaps: [Int]) {
   proved require are_swaps(swaps, items.size)
   claim is_permutation(items, old items)
   claim identical(items, swapped_by(old items, swaps))
