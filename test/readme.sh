@@ -23,6 +23,13 @@ quietly stet new caller tool empty
 cd caller
 quietly stet add "$package" local/fairdraw
 
+# No input and no bits may make an example panic.
+{
+  echo 'must not panic'
+  sed -n '/^```stet$/,/^```$/p' "$package/README.md" | grep -v '^```'
+} > src/main.stet
+quietly stet prove
+
 example 1 > src/main.stet
 quietly stet run
 
