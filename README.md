@@ -49,9 +49,11 @@ each time, as this does:
 
 ```stet
 fn deal(edit bits: Bits, edit deck: [Text]) {
+  var portion = 64
   loop {
     bits.shuffle(edit deck) catch :out_of_bits {
-      bits.add_bytes(Random.bytes(32 + bits.used() / 8))
+      bits.add_bytes(Random.bytes(portion))
+      portion = min(2 * portion, 1 << 20)  // Random.bytes gives at most 1 MiB at a time.
       continue
     }
 
@@ -116,5 +118,7 @@ These are only tested:
 - **That a supply can't be copied, rewound, or used after `into_unused`.** The compiler enforces it,
   and test/misuse.sh checks that such programs are refused.
 - **The wording of each failure's message.**
+- **That the examples on this page work.** test/readme.sh runs them in a project of their own, and
+  has the prover check that they can't panic.
 
 To check it all, run `stet prove --thorough` and `stet test --thorough --scripts`.
