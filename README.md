@@ -97,7 +97,8 @@ laws about those rules. core/series.stet extends them to a series of calls.
   derangement also moves each one, and a subset has just the size that you asked for, with no
   position twice.
 - **The result and the bits used depend only on the request and the bits read.** The bits that
-  are handed back had no part in any draw, and adding bits late changes no draw that you repeat.
+  are handed back had no part in any draw, even one that ran out, and `remaining()` counts just
+  those. Adding bits late changes no draw that you repeat.
 - **A request is refused just when it's impossible,** and then the supply is unchanged. A draw that
   runs out leaves the items alone, and no different request gets its bits.
 - **Every draw ends, and no call panics,** short of running out of memory.

@@ -76,10 +76,18 @@ pub fn Bits.add_bools(edit self, bools: [Bool]) {
 }
 
 // Returns how many bits the draws have used so far.
-pub fn Bits.used(self) -> Size { @tape.position }
+pub fn Bits.used(self) -> Size {
+  claim result + @remaining() == @tape.bits().size
+
+  @tape.position
+}
 
 // Returns how many bits are left.
-pub fn Bits.remaining(self) -> Size { @tape.size - @tape.position }
+pub fn Bits.remaining(self) -> Size {
+  claim result == @tape.rest().size
+
+  @tape.size - @tape.position
+}
 
 // Ends the supply, and hands back the bits that no draw has read. They're still fair, so they can
 // be kept for `from_bools`.

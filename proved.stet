@@ -4,11 +4,12 @@
 import ./core/draws { is_subset }
 import ./core/rules { Count, DerangementSize, Request, drawn }
 import ./core/series { Call, Reply, replies }
+import ./fairdraw { Bits }
 import ./proofs/costs { one_try_is_cheap, spent_after }
 import ./proofs/counting { equal_runs_give_equal_odds, odds_after, odds_of_an_integer }
 import ./proofs/independence { alike_replies_have_equal_odds, are_alike }
 import ./proofs/outcomes { permits, runs_for_an_outcome }
-import ./proofs/playing { Answer, is_possible, play, reply_of }
+import ./proofs/playing { Answer, ask, is_possible, play, reply_of }
 import ./proofs/reaching {
   a_run_has_a_string, digits, digits_between, doublings_are_a_logarithm, fewest_are_digits,
 }
@@ -168,6 +169,20 @@ pub proof fn unused_bits_are_unread(request: Request, used: [Bool], rest: [Bool]
 
   draw_with_more_bits(request, [], used, rest)
   draw_with_more_bits(request, [], used, other)  // The draw ends within `used`.
+}
+
+// A real supply hands back just those bits and any that were added since. If the draw ran out, none
+// of the bits that it had comes back.
+pub fn handed_back(take supply: Bits, request: Request, added: [Bool]) -> List<Bool> {
+  proved require is_possible(request)
+  claim result == match drawn(request, (old supply).supply_for(request)) {
+    some(found) => found.rest + added
+    none => added
+  }
+
+  _ = ask(edit supply, request)
+  supply.add_bools(added)
+  supply.into_unused()
 }
 
 // A draw that's repeated after running out uses all of the old bits again, so none is handed back.

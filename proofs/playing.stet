@@ -63,7 +63,7 @@ pub fn play(calls: [Call], bits: [Bool]) -> List<Answer?> {
   answers
 }
 
-fn ask(edit supply: Bits, request: Request) -> Answer? {
+pub fn ask(edit supply: Bits, request: Request) -> Answer? {
   proved require is_possible(request)
   claim supply.has_drawn(old supply, request, result is not none)
   claim is_permitted(request, result)
