@@ -85,6 +85,7 @@ laws about those rules. core/series.stet extends them to a series of calls.
 - **Every draw is exactly fair.** Among all the strings of bits of any one length, each permitted
   integer, order, derangement or subset comes from as many as any other. So a short supply is as
   fair as a long one. For an integer, that's its full share of the strings, rounded down.
+- **Fair bytes give fair bits.** Each byte gives its own eight bits, from the highest.
 - **Draws are independent, and stay fair after running out.** Take any series of requests to one
   supply, with bits added between them, and any record of which ran out and how many bits each
   left. Every way to fill in the outcomes comes from as many strings as any other. That covers a
@@ -110,9 +111,9 @@ length, and a cost counts all the bits of a draw that runs out. The law for a se
 `subset` are each proved to follow the same rule as their counterpart.
 
 These are only tested:
-- **That the rules are the ones in "How each draw is made",** and that a byte is read from its
-  highest bit. Draws are compared with a plain model for hundreds of items, and with recorded draws
-  from a separate program: 52 cards in full, and lists and samples of up to 70,000 by their hashes.
+- **That the rules are the ones in "How each draw is made".** Draws are compared with a plain model
+  for hundreds of items, and with recorded draws from a separate program: 52 cards in full, and
+  lists and samples of up to 70,000 by their hashes.
 - **That machines agree.** The recorded draws are made natively, as JavaScript and as Wasm.
 - **The costs given for cards and samples** under "Running out". The proved bounds are higher: 301
   bits to shuffle 52 cards, and 903 to derange them. Time and memory aren't bounded by any proof.

@@ -4,6 +4,7 @@
 import ./core/draws { is_subset }
 import ./core/rules { Count, DerangementSize, Request, drawn }
 import ./core/series { Call, Reply, replies }
+import ./core/tape { unpacked }
 import ./fairdraw { Bits }
 import ./proofs/costs { one_try_is_cheap, spent_after }
 import ./proofs/counting { equal_runs_give_equal_odds, odds_after, odds_of_an_integer }
@@ -32,6 +33,19 @@ pub proof fn every_string_is_counted(bits: [Bool]) {
   claim strings(bits.size).count_of(bits) == 1
 
   if bits.size > 0 { every_string_is_counted(bits[1..]) }
+}
+
+// The number that some bits spell, with the highest first.
+pub spec fn spelled(bits: [Bool]) -> Int {
+  last = bits.last() else return 0
+  2 * spelled(bits[..bits.size - 1]) + if last { 1 } else { 0 }
+}
+
+// Each byte gives the eight bits that spell it. So no two lists of bytes give the same string, and
+// fair bytes give fair bits.
+pub proof fn bits_spell_their_bytes(bytes: [u8]) {
+  claim unpacked(bytes).size == 8 * bytes.size
+  claim every at, byte in bytes { spelled(unpacked(bytes)[8 * at..8 * at + 8]) == byte }
 }
 
 // Each integer gets exactly its share of the strings, rounded down.
