@@ -12,7 +12,8 @@
    whatever I drew before. Each one can come out, and a draw's expected cost in bits is modest.
 2. I only get a permitted outcome: a number in my range, all of my items once each, nobody in their
    old position after a derangement, and a subset of just the size that I asked for.
-3. The same bits and requests give me the same results and use as many bits, on any machine.
+3. The same bits and requests give me the same results and use as many bits, on any machine. When
+   I added the bits only matters if I gave up on a draw that ran out.
 4. If the bits run out I'm told, my items are as they were, and whatever I draw next is still fair.
 5. An impossible request is refused before any bits are used, and a possible one is never refused.
 6. No bit goes into two results, and the bits that I get back are the ones that no draw has read.

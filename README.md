@@ -9,7 +9,8 @@ Add it to a Stet project with `stet add PATH/TO/THIS/FOLDER local/fairdraw`, and
 import local/fairdraw { Bits }
 
 fn main() {
-  var bits = Bits(Random.bytes(64))  // Keep these bytes if you'll want to replay the draws.
+  bytes = Random.bytes(64)  // Keep these if you'll want to replay the draws.
+  var bits = Bits(bytes)
   die = bits.between(1, 6)
 
   var players = ["Ann", "Bo", "Cy", "Di"]
@@ -65,6 +66,10 @@ fn deal(edit bits: Bits, edit deck: [Text]) {
 If you ask for something else instead, that draw starts after the bits that ran out. They're known
 to be bits that a draw couldn't finish on, so they're no longer fair. For the same reason, don't put
 them in a new supply for a different request.
+
+A supply doesn't give back the bits that it has used, so to replay its draws, keep all that you add.
+If you repeated every draw that ran out, the replay can have them all from the start. If you gave up
+on one, it has to make the same calls, and add the same bits at the same points.
 
 ## How each draw is made
 This is enough to repeat a draw in another language, and it won't change. Positions count from 0.

@@ -175,6 +175,16 @@ test "bits that a draw ran out on go to no other draw, and aren't handed back" {
   expect bits.into_unused() == bools("0")
 }
 
+test "after giving up on a draw, a replay has to add the bits at the same points" {
+  var played = Bits.from_bools(bools("11"))
+  expect played.below(3) fails :out_of_bits
+  played.add_bools(bools("01 1"))
+  expect played.below(2) == 0
+
+  var all_at_once = Bits.from_bools(bools("11 01 1"))
+  expect all_at_once.below(3) == 1 and all_at_once.below(2) == 1
+}
+
 test "each problem's message says what went wrong" {
   problem = each(Problem.all)
   expect "{problem}" == match problem {
