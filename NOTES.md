@@ -1,23 +1,7 @@
 # Notes
 
 ## Open questions about the spec
-- **What becomes of the bits when a draw runs out?** SPEC.md only says that it's reported. Handing
-  them back would bias the next draw, since they're known to be bits that a draw couldn't finish on.
-  So they count as used, and only a repeat of the same request reads them again.
-- **Can no items be deranged?** Taken as yes, since no item keeps its position. Only a single item
-  is refused.
-- **Should a repeat carry on from where it ran out?** It begins its work again, so small additions
-  are slow for a large draw: shuffling 100,000 items takes 16 s if bits come 32 bytes at a time, and
-  0.01 s if they're all there. README.md's `deal` avoids that by doubling. Carrying on would give
-  the same results, but a supply would have to hold a half-made draw.
-- **Should a subset that can't fit in memory be refused?** It isn't, since SPEC.md sets no limit. So
-  `subset_positions(1 << 40, 1 << 40)` needs no bits, and fills memory until the program ends. A
-  caller that takes `count` from outside has to limit it.
-- **Should a supply free the bits that it has used?** It keeps them, which is about 35 MB for a
-  million shuffles of 52 cards. It could drop all but those of a draw that ran out.
-- **Should `subset` take items that can't be copied?** SPEC.md says that items can be of any type.
-  It returns copies, so those items are drawn by `subset_positions`. Another call could move them
-  out of their list.
+None.
 
 ## Rules that must always hold
 1. With fair, independent bits, every permitted outcome is exactly as likely as every other,
@@ -26,16 +10,38 @@
    old position after a derangement, and a subset of just the size that I asked for.
 3. The same bits and requests give me the same results and use as many bits, on any machine. As
    long as I repeat each draw that runs out, it doesn't matter when I added the bits.
-4. If the bits run out I'm told, my items are as they were, and whatever I draw next is still fair.
+4. If the bits run out I'm told, my items or my pool are as they were, and whatever I draw next is
+   still fair.
 5. An impossible request is refused before any bits are used, and a possible one is never refused.
+   A refusal changes neither my pool nor my supply.
 6. No bit goes into two results, and the bits that I get back are the ones that no draw has read.
+7. Every ordered choice from what's in a pool is exactly as likely as every other, whatever was
+   drawn, taken out or put back before, and also after running out.
+8. A position that has left a pool never comes out again until I put it back, and none is ever lost.
+9. Drawing some from a pool and then more gives the same positions, from as many bits, as drawing
+   them all at once, provided I repeat any draw that runs out.
+10. A pool's time and memory don't depend on its size.
 
 ## Other rules
+The owner has settled these six:
+- The bits of a draw that ran out go only to a repeat.
+- Deranging an empty list succeeds.
+- A repeat begins its work again.
+- Items that can't be copied are drawn by position.
+- A subset has no size limit.
+- A supply keeps its used bits.
+
+And these are as built:
 - A request repeats one that ran out if it's the next possible request, and is of the same kind and
   sizes. The items may differ, `below(6)` repeats `between(1, 6)`, and `subset_positions` repeats
-  `subset`.
+  `subset`. A pool draw is a kind of its own, whose sizes are its count and the number left, so the
+  pool may differ too.
+- A possible request that needs no bits, such as drawing 0 from a pool, still gives up on a draw
+  that ran out. Taking out and putting back don't, since they have no supply.
 - After a draw runs out, `used()` counts all the bits, and `remaining()` is 0.
-- A range of one number, a shuffle of fewer than two items, a derangement of none, and a subset of
-  all the items or none use no bits. Deranging two items does use bits, and can run out.
-- A supply can't be copied. To free the bits that it has used, make a new one from `into_unused()`.
-  The new one knows nothing of a draw that ran out, so finish that first.
+- A range of one number, a shuffle of fewer than two items, a derangement of none, a subset of all
+  the items or none, and the last position in a pool use no bits. Deranging two items does use bits,
+  and can run out.
+- A supply can't be copied. A pool can, and the copy is a separate pool.
+- Every list that a pool refuses gives the same failure, which no other call gives. A number that
+  was never in the pool hasn't left it, so it can't be put back.
