@@ -71,6 +71,13 @@ A supply doesn't give back the bits that it has used, so to replay its draws, ke
 If you repeated every draw that ran out, the replay can have them all from the start. If you gave up
 on one, it has to make the same calls, and add the same bits at the same points.
 
+## Memory
+- **A subset has no size limit.** `subset_positions(1 << 40, 1 << 40)` needs no bits, and fills
+  memory until the program ends. If `count` comes from outside, check it against a limit of your own.
+- **A supply keeps the bits that it has used,** which is about 35 MB for a million shuffles of 52
+  cards. To free them, replace it now and then: `bits = Bits.from_bools(bits.into_unused())`. The
+  new supply counts `used()` from 0, and knows nothing of a draw that ran out, so finish that first.
+
 ## How each draw is made
 This is enough to repeat a draw in another language, and it won't change. Positions count from 0.
 - **A pick below n.** Read bits into a binary number x, highest first. With t bits read, starting

@@ -185,6 +185,13 @@ test "after giving up on a draw, a replay has to add the bits at the same points
   expect all_at_once.below(3) == 1 and all_at_once.below(2) == 1
 }
 
+test "a supply that's replaced, to free its used bits, goes on to the same draws" {
+  var bits = Bits.from_bools(bools("100 110 11 01"))
+  expect bits.below(6) == 4
+  bits = Bits.from_bools(bits.into_unused())
+  expect bits.used() == 0 and bits.below(6) == 3 and bits.remaining() == 2
+}
+
 test "each problem's message says what went wrong" {
   problem = each(Problem.all)
   expect "{problem}" == match problem {
