@@ -7,11 +7,12 @@ must not panic
 
 import ./core/draws
 import ./core/orders
+import ./core/row { Row }
 import ./core/rules { Request, drawn }
 import ./core/tape { Tape, unpacked }
 
-// Why a draw gave no result. All but the first are impossible requests, which use no bits.
-pub type Problem = out_of_bits | empty_range | single_item | impossible_size
+// Why a call gave no result. All but the first are impossible requests, which change nothing.
+pub type Problem = out_of_bits | empty_range | single_item | impossible_size | wrong_position
 
 Problem is Shown {
   fn text(self) -> Text {
@@ -19,7 +20,8 @@ Problem is Shown {
       :out_of_bits => "the random bits ran out before the draw was finished"
       :empty_range => "the range has no numbers to draw from"
       :single_item => "a single item can't be deranged"
-      :impossible_size => "a subset's size has to be from 0 to the number of items"
+      :impossible_size => "a size can't be negative, or more than the number of items to draw from"
+      :wrong_position => "a position is named twice, isn't in the pool to be taken out, or hasn't left it to be put back"
     }
   }
 }
@@ -214,6 +216,34 @@ fn Bits.begin(edit self, request: Request) {
 }
 
 fn Bits.finish(edit self) { @unfinished = none }
+
+// The positions from 0 to some size - 1, less those that have left. It belongs to no supply, and
+// its time and memory don't depend on its size.
+pub type Pool { row: Row }
+
+// Makes a pool that holds the positions from 0 to size - 1.
+pub fn Pool.new(size: Int) -> Pool fails Problem {
+  if size < 0 { fail :impossible_size }
+  Pool { row: Row(size) }
+}
+
+// Returns how many positions are left.
+pub fn Pool.remaining(self) -> Int { @row.remaining() }
+
+// Returns whether a number is in the pool.
+pub fn Pool.has(self, number: Int) -> Bool { @row.has(number) }
+
+// Removes these positions, and leaves the pool just as if they'd been drawn in this order. If one
+// isn't in the pool or is named twice, it removes none.
+pub fn Pool.take_out(edit self, positions: [Int]) fails Problem {
+  if has_repeats(positions) or not positions.all(position => @has(position)) {
+    fail :wrong_position
+  }
+
+  for position in positions { @row.remove(position) }
+}
+
+fn has_repeats(numbers: [Int]) -> Bool { Set.of(numbers).size < numbers.size }
 
 // The claims above are written in terms of these definitions, which are never compiled.
 

@@ -198,6 +198,7 @@ test "each problem's message says what went wrong" {
     :out_of_bits => "the random bits ran out before the draw was finished"
     :empty_range => "the range has no numbers to draw from"
     :single_item => "a single item can't be deranged"
-    :impossible_size => "a subset's size has to be from 0 to the number of items"
+    :impossible_size => "a size can't be negative, or more than the number of items to draw from"
+    :wrong_position => "a position is named twice, isn't in the pool to be taken out, or hasn't left it to be put back"
   }
 }

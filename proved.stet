@@ -2,6 +2,7 @@
 // that `drawn` is fair. It has no "pub module" line, so the package's users can't import it.
 
 import ./core/draws { is_subset }
+import ./core/row { Natural }
 import ./core/rules { Count, DerangementSize, Request, drawn }
 import ./core/series { Call, Reply, replies }
 import ./core/tape { unpacked }
@@ -18,7 +19,7 @@ import ./proofs/reading { draw_with_more_bits }
 import ./proofs/restarts { three_tries_are_enough }
 import ./proofs/rolls { scored, strings }
 import ./proofs/shuffles { one_run_for_an_order }
-import ./proofs/subsets { Natural, runs_for_a_subset }
+import ./proofs/subsets { runs_for_a_subset }
 
 // How many of the 2^length strings of bits give this outcome. Fair, independent bits make each
 // string equally likely, so outcomes with equal odds are too.

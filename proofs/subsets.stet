@@ -5,10 +5,9 @@
 // are right, and d goes down. So (c + 1) × … × m × d! runs remain, and at the start d is c.
 
 import ../core/draws { count_below, is_subset, one_higher, sorted_is_filtered }
+import ../core/row { Natural }
 import ../core/rules { Request, members, steps }
 import ./counting { runs, runs_below }
-
-pub type Natural = Int where 0 <= it <= Int.max_value()
 
 pub proof fn runs_for_a_subset(population: Natural, count: Natural, subset: [Int]) {
   require count <= population, is_subset(subset, population, count)
