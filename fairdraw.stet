@@ -234,13 +234,23 @@ pub fn Pool.remaining(self) -> Int { @row.remaining() }
 pub fn Pool.has(self, number: Int) -> Bool { @row.has(number) }
 
 // Removes these positions, and leaves the pool just as if they'd been drawn in this order. If one
-// isn't in the pool or is named twice, it removes none.
+// isn't in the pool or is named twice, they all stay.
 pub fn Pool.take_out(edit self, positions: [Int]) fails Problem {
   if has_repeats(positions) or not positions.all(position => @has(position)) {
     fail :wrong_position
   }
 
   for position in positions { @row.remove(position) }
+}
+
+// Puts these positions back in the pool, each in turn at the front of its row. If one hasn't left
+// the pool or is named twice, none goes back.
+pub fn Pool.put_back(edit self, positions: [Int]) fails Problem {
+  if has_repeats(positions) or not positions.all(position => @row.is_missing(position)) {
+    fail :wrong_position
+  }
+
+  for position in positions { @row.push_front(position) }
 }
 
 fn has_repeats(numbers: [Int]) -> Bool { Set.of(numbers).size < numbers.size }

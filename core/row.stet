@@ -22,12 +22,21 @@ pub fn Row.has(self, position: Int) -> Bool {
   0 <= position < @size and @slot_of(position) >= @front
 }
 
+pub fn Row.is_missing(self, position: Int) -> Bool { 0 <= position < @size and not @has(position) }
+
 // Swaps a position with the first of the row, and removes it.
 pub fn Row.remove(edit self, position: Int) {
   proved require @has(position)
 
   @move_to(@front, position)
   @front += 1
+}
+
+pub fn Row.push_front(edit self, position: Int) {
+  proved require @is_missing(position)
+
+  @move_to(@front - 1, position)
+  @front -= 1
 }
 
 fn Row.position_in(self, slot: Int) -> Int { @position_by_slot.get(slot) else slot }

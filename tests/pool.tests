@@ -38,6 +38,24 @@ test "one wrong position stops a whole list from being taken out" {
   expect pool.remaining() == 5 and members(pool) == [0, 1, 2, 3, 5]
 }
 
+test "positions that have left can be put back, in any order, and leave again" {
+  var pool = Pool(6)
+  pool.take_out([4, 1, 0])
+  pool.put_back([1, 4])
+  pool.put_back([])
+  expect pool.remaining() == 5 and members(pool) == [1, 2, 3, 4, 5]
+  pool.take_out([4])
+  pool.put_back([4, 0])
+  expect pool.remaining() == 6 and members(pool) == [0, 1, 2, 3, 4, 5]
+}
+
+test "one wrong position stops a whole list from being put back" {
+  var pool = Pool(6)
+  pool.take_out([4])
+  expect pool.put_back([4, each(2, 4, -1, 6, Int.max_value())]) fails :wrong_position
+  expect pool.remaining() == 5 and members(pool) == [0, 1, 2, 3, 5]
+}
+
 test "a copy of a pool is a separate pool" {
   var pool = Pool(3)
   before = copy pool
