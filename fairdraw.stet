@@ -1,5 +1,6 @@
-// Turns random bits that the caller supplies into bounded integers, shuffles, derangements and
-// subsets. If the bits are fair and independent, every outcome is exactly equally likely.
+// Turns random bits that the caller supplies into bounded integers, shuffles, derangements,
+// subsets and draws from a pool. If the bits are fair and independent, every outcome is exactly
+// equally likely.
 
 pub module
 
@@ -205,6 +206,17 @@ pub fn Bits.subset_positions(edit self, population: Int, count: Int) -> List<Int
   positions = draws.subset(edit @tape, population, count) else fail :out_of_bits
   @finish()
   positions
+}
+
+// Removes count positions from a pool, and returns them in the order drawn. If it fails, the pool
+// is left as it was.
+pub fn Bits.draw(edit self, edit pool: Pool, count: Int) -> List<Int> fails Problem {
+  left = pool.remaining()
+  if not (0 <= count <= left) { fail :impossible_size }
+  @begin(:pool(left, count))
+  swaps = draws.pool_swaps(edit @tape, left, count) else fail :out_of_bits
+  @finish()
+  pool.row.deal(swaps)
 }
 
 // Goes back to the start of a draw that ran out, if this request repeats it. Any other request has

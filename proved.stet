@@ -98,6 +98,7 @@ pub spec fn fewest_bits(request: Request) -> Int {
     :shuffle(size) => digits_between(0, size)
     :derangement(size) => digits_between(0, size)
     :subset(population, count) => digits_between(max(count, population - count), population)
+    :pool(left, count) => digits_between(left - count, left)
   }
 }
 

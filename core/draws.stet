@@ -60,6 +60,15 @@ pub fn shuffle_swaps(edit tape: Tape, size: Size) -> List<Int>? {
   swaps
 }
 
+// Picks the first few swaps of a shuffle, for a pool that has this many positions left.
+pub fn pool_swaps(edit tape: Tape, left: Int, count: Int) -> List<Int>? {
+  require 0 <= count <= left
+
+  var swaps = List<Int>()
+  for place in 0..count { swaps.push(place + Int(try pick(edit tape, left - place))) }
+  swaps
+}
+
 // Picks the swaps of a shuffle that moves every item. It starts again as soon as an item would stay
 // where it is, since picking again for that position alone would favor some derangements.
 pub fn derangement_swaps(edit tape: Tape, size: DerangementSize) -> List<Int>? {

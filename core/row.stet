@@ -32,6 +32,19 @@ pub fn Row.remove(edit self, position: Int) {
   @front += 1
 }
 
+// Makes the first few swaps of a shuffle, and removes and returns the positions that they settle.
+pub fn Row.deal(edit self, swaps: [Int]) -> List<Int> {
+  first = @front
+  var dealt = List<Int>()
+  for other in swaps {
+    position = @position_in(first + other)
+    @remove(position)
+    dealt.push(position)
+  }
+
+  dealt
+}
+
 pub fn Row.push_front(edit self, position: Int) {
   proved require @is_missing(position)
 

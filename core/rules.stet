@@ -1,19 +1,25 @@
 // What each request draws from some bits, for the claims to refer to. The code is proved to follow
 // these rules, and the rules are proved to be fair.
 
-import ./orders { sources }
+import ./orders { sources, swapped_by }
 
 // A number of equally likely options. The widest range of Ints has 2^64.
 pub type Count = i128 where 1 <= it <= 1 << 64
 pub type DerangementSize = Size where it != 1
 
 // All that a draw's use of the bits depends on. A subset has its population, and then its size.
-pub type Request = integer(Count) | shuffle(Size) | derangement(DerangementSize) | subset(Int, Int)
+// A draw from a pool has the number that are left, and then its count.
+pub type Request =
+  | integer(Count)
+  | shuffle(Size)
+  | derangement(DerangementSize)
+  | subset(Int, Int)
+  | pool(Int, Int)
 
 pub spec data Picked { value: Int, rest: List<Bool> }
 
-// The outcome is a list of the one integer, of where each item came from, or of a subset's
-// positions.
+// The outcome is a list of the one integer, of where each item came from, of a subset's positions,
+// or of the places in a pool's row that were drawn.
 pub spec data Drawn { outcome: List<Int>, rest: List<Bool> }
 
 // What a request draws from these bits, or none if they run out.
@@ -56,6 +62,7 @@ pub spec fn steps(request: Request) -> Int {
     :shuffle(size) => size
     :derangement(size) => size
     :subset(population, count) => min(count, population - count)
+    :pool(left, count) => min(count, left)
   }
 }
 
@@ -66,6 +73,7 @@ pub spec fn options(request: Request, step: Int) -> Int {
     :shuffle(size) => size - step
     :derangement(size) => size - step
     :subset(population, _) => population - steps(request) + step + 1
+    :pool(left, _) => left - step
   }
 }
 
@@ -75,7 +83,7 @@ pub spec fn with_pick(request: Request, choices: [Int], value: Int) -> [Int] {
   match request {
     :integer(_) => choices + [value]
     :derangement(_) if value == 0 and not choices.has(step) => []
-    :shuffle(_) | :derangement(_) => choices + [step + value]
+    :shuffle(_) | :derangement(_) | :pool(_, _) => choices + [step + value]
     :subset(_, _) => choices + [if choices.has(value) { options(request, step) - 1 } else { value }]
   }
 }
@@ -85,6 +93,7 @@ pub spec fn outcome_of(request: Request, choices: [Int]) -> [Int] {
     :integer(_) => choices
     :shuffle(_) | :derangement(_) => sources(choices)
     :subset(population, count) => members(choices, population, count <= population - count)
+    :pool(left, _) => swapped_by(range_list(0, max(left, 0)), choices).first_items(choices.size)
   }
 }
 

@@ -1,4 +1,4 @@
-// What a request may draw, in one definition for all four kinds.
+// What a request may draw, in one definition for all five kinds.
 
 import ../core/draws { is_subset }
 import ../core/rules { Request }
@@ -9,7 +9,7 @@ import ./subsets { product, runs_for_a_subset }
 pub spec fn permits(request: Request, outcome: [Int]) -> Bool {
   match request {
     :integer(count) => outcome.size == 1 and 0 <= outcome[0] < count
-    :shuffle(_) | :derangement(_) => permits_order(request, outcome)
+    :shuffle(_) | :derangement(_) | :pool(_, _) => permits_order(request, outcome)
     :subset(population, count) => count <= population and is_subset(outcome, population, count)
   }
 }
@@ -25,7 +25,7 @@ pub proof fn runs_for_an_outcome(request: Request, outcome: [Int]) {
 
   match request {
     :integer(count) => one_run_for_an_integer(request, count, outcome)
-    :shuffle(_) | :derangement(_) => one_run_for_an_order(request, outcome)
+    :shuffle(_) | :derangement(_) | :pool(_, _) => one_run_for_an_order(request, outcome)
     :subset(population, count) => {
       runs_for_a_subset(population, count, outcome)
       product_is_positive(min(count, population - count))

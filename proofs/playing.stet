@@ -2,7 +2,7 @@
 
 import ../core/rules { Request, drawn }
 import ../core/series { Call, Reply, replies }
-import ../fairdraw { Bits }
+import ../fairdraw { Bits, Pool }
 import ./outcomes { permits }
 import ./reading { rest_is_a_suffix }
 
@@ -23,7 +23,10 @@ pub spec fn is_permitted(request: Request, answer: Answer?) -> Bool {
 
 // A request's other sizes are limited by their types.
 pub spec fn is_possible(request: Request) -> Bool {
-  if request is :subset(population, count) { 0 <= count <= population } else { true }
+  match request {
+    :subset(size, count) | :pool(size, count) => 0 <= count <= size
+    else => true
+  }
 }
 
 pub fn play(calls: [Call], bits: [Bool]) -> List<Answer?> {
@@ -104,5 +107,9 @@ fn draw(edit supply: Bits, request: Request) -> List<i128> {
     }
     :subset(population, count) =>
       supply.subset_positions(population, count).map(position => i128(position))
+    :pool(left, count) => {
+      var pool = Pool(left)
+      supply.draw(edit pool, count).map(position => i128(position))
+    }
   }
 }

@@ -95,6 +95,7 @@ pub proof fn fewest_are_digits(request: Request, step: Int) {
     :integer(count) => if step == 0 { digits(count) } else { 0 }
     :shuffle(_) | :derangement(_) => digits_between(0, steps(request) - step)
     :subset(population, _) => digits_between(population - steps(request) + step, population)
+    :pool(left, _) => digits_between(left - steps(request), left - step)
   }
 
   decreases max(steps(request) - step, 0)

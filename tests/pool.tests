@@ -1,5 +1,12 @@
 // Pools, in cases that are worked by hand.
-import fairdraw { Pool }
+import fairdraw { Bits, Pool }
+
+// Turns text such as "0110" into bits. Spaces are only for the reader.
+fn bools(digits: Str) -> List<Bool> {
+  digits.bytes.filter(digit => digit != ' ').map(digit => digit == '1')
+}
+
+fn supply(digits: Str) -> Bits { Bits.from_bools(bools(digits)) }
 
 // What's in a small pool, in rising order.
 fn members(pool: Pool) -> List<Int> {
@@ -61,4 +68,111 @@ test "a copy of a pool is a separate pool" {
   before = copy pool
   pool.take_out([1])
   expect members(pool) == [0, 2] and members(before) == [0, 1, 2]
+}
+
+test "a fresh pool deals the order that a shuffle gives" {
+  var pool = Pool(4), bits = supply("10011")
+  expect bits.draw(edit pool, 2) == [2, 0] and bits.used() == 4
+  expect bits.draw(edit pool, 2) == [3, 1] and bits.used() == 5 and pool.remaining() == 0
+  expect bits.draw(edit pool, 0).is_empty()
+
+  var items = [0, 1, 2, 3], same = supply("10011")
+  same.shuffle(edit items)
+  expect items == [2, 0, 3, 1]
+}
+
+const card_bytes: List<u8> = [0x9e, 0x37, 0x79, 0xb9, 0x7f, 0x4a, 0x7c, 0x15]
+
+test "five cards and then two more are the same as seven at once" {
+  var pool = Pool(52), bits = Bits(card_bytes)
+  expect bits.draw(edit pool, 5) == [39, 36, 31, 37, 41] and bits.used() == 34
+  expect bits.draw(edit pool, 2) == [13, 45] and bits.used() == 52 and pool.remaining() == 45
+
+  var fresh = Pool(52), same = Bits(card_bytes)
+  expect same.draw(edit fresh, 7) == [39, 36, 31, 37, 41, 13, 45] and same.used() == 52
+}
+
+test "a pool can be rebuilt from a record of what was drawn" {
+  var pool = Pool(52), bits = supply("111111010010100111110000010101")
+  pool.take_out([39, 36, 31, 37, 41])
+  expect bits.draw(edit pool, 2) == [13, 45] and bits.used() == 18
+}
+
+// Runs out on the second of two picks from a pool of 4.
+fn after_running_out() -> (Pool, Bits) {
+  var pool = Pool(4), bits = supply("0111")
+  expect bits.draw(edit pool, 2) fails :out_of_bits
+  expect bits.used() == 4 and pool.remaining() == 4 and pool.has(1)
+  (pool, bits)
+}
+
+test "a draw that ran out leaves the pool alone, and can be repeated after a refusal" {
+  var (pool, bits) = after_running_out()
+  bits.add_bools(bools("10"))
+  expect bits.draw(edit pool, 5) fails :impossible_size
+  expect bits.draw(edit pool, 2) == [1, 3] and bits.used() == 6
+}
+
+test "a draw of another count doesn't repeat one that ran out" {
+  var (pool, bits) = after_running_out()
+  bits.add_bools(bools("10"))
+  expect bits.draw(edit pool, 1) == [2] and bits.used() == 6
+}
+
+test "a subset doesn't repeat a pool's draw" {
+  var (_, bits) = after_running_out()
+  bits.add_bools(bools("1010"))
+  expect bits.subset_positions(4, 2) == [2, 3] and bits.used() == 8
+}
+
+test "any pool with as many left can repeat a draw" {
+  var (_, bits) = after_running_out()
+  var other = Pool(6)
+  other.take_out([4, 1])  // The row is 2, 3, 0, 5.
+  bits.add_bools(bools("10"))
+  expect bits.draw(edit other, 2) == [3, 5] and bits.used() == 6
+}
+
+test "the same pool with fewer left doesn't repeat a draw" {
+  var (pool, bits) = after_running_out()
+  pool.take_out([0])
+  bits.add_bools(bools("10 0"))
+  expect bits.draw(edit pool, 2) == [3, 2] and bits.used() == 7
+}
+
+test "drawing none gives up on a draw that ran out" {
+  var (pool, bits) = after_running_out()
+  expect bits.draw(edit pool, 0).is_empty()
+  bits.add_bools(bools("10 01"))
+  expect bits.draw(edit pool, 2) == [2, 0] and bits.used() == 8
+}
+
+test "a position that's put back goes to the front of the row" {
+  var pool = Pool(6), bits = supply("01001")
+  pool.take_out([4, 1])  // The row is 2, 3, 0, 5.
+  expect bits.draw(edit pool, 1) == [3]
+  pool.put_back([4, 1])  // The row is 1, 4, 2, 0, 5.
+  expect bits.draw(edit pool, 1) == [4] and bits.used() == 5 and pool.remaining() == 4
+}
+
+test "refusals change neither the pool nor the supply" {
+  var pool = Pool(6), bits = supply("011")
+  pool.take_out([4])
+  for second in [4, 2, 6] { expect pool.take_out([2, second]) fails :wrong_position }
+  for second in [2, 4, -1] { expect pool.put_back([4, second]) fails :wrong_position }
+  for count in [6, -1] { expect bits.draw(edit pool, count) fails :impossible_size }
+  expect pool.remaining() == 5 and members(pool) == [0, 1, 2, 3, 5] and bits.used() == 0
+  expect bits.draw(edit pool, 1) == [0]
+}
+
+test "both ends of the largest pool can be drawn" {
+  var pool = Pool(Int.max_value()), bits = supply("{"1".repeat(62)}0 {"1".repeat(61)}01")
+  expect bits.draw(edit pool, 2) == [9223372036854775806, 0] and bits.used() == 126
+  expect pool.remaining() == 9223372036854775805
+}
+
+test "a draw that's far too large for its bits just runs out" {
+  var pool = Pool(Int.max_value()), bits = Bits(List.filled(100, u8(0x5a)))
+  expect bits.draw(edit pool, each(1 << 58, Int.max_value())) fails :out_of_bits
+  expect pool.remaining() == Int.max_value()
 }
