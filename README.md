@@ -1,12 +1,13 @@
 # fairdraw
-Turns random bits that you supply into bounded integers, shuffles, derangements and subsets. If the
-bits are fair and independent, every outcome is exactly equally likely. The same bits give the same
-results on any machine, so a card game can replay a hand, and anyone can check an auditor's sample.
+Turns random bits that you supply into bounded integers, shuffles, derangements, subsets and draws
+from a pool. If the bits are fair and independent, every outcome is exactly equally likely. The same
+bits give the same results on any machine, so a card game can replay a hand, and anyone can check an
+auditor's sample.
 
 Add it to a Stet project with `stet add PATH/TO/THIS/FOLDER local/fairdraw`, and then:
 
 ```stet
-import local/fairdraw { Bits }
+import local/fairdraw { Bits, Pool }
 
 fn main() {
   bytes = Random.bytes(64)  // Keep these if you'll want to replay the draws.
@@ -17,7 +18,13 @@ fn main() {
   bits.shuffle(edit players)
 
   invoices = bits.subset_positions(1_000_000, 3)
-  Console.print("{die} {players} {invoices}, from {bits.used()} bits")
+
+  var deck = Pool(52)
+  hand = bits.draw(edit deck, 5)
+  deck.put_back(hand.first_items(2))  // Only these two can be drawn again.
+  replacements = bits.draw(edit deck, 2)
+
+  Console.print("{die} {players} {invoices} {hand} {replacements}, from {bits.used()} bits")
 }
 ```
 
@@ -32,12 +39,36 @@ demo/main.stet is a longer program, which replays its draws if you give it the b
 | `derange(edit items)` | Does the same, so that none keeps its position. Equal items may trade places. |
 | `subset(items, count)` | Returns copies of `count` of the items, in their original order. If they can't be copied, use `subset_positions`. |
 | `subset_positions(population, count)` | Returns the positions that `subset` would draw, from 0, in rising order. Its time and memory depend only on `count`. |
+| `draw(edit pool, count)` | Removes `count` positions from a pool, and returns them in the order drawn. |
 | `add_bytes(bytes)`, `add_bools(bools)` | Adds bits to the end of the supply. |
 | `used()`, `remaining()` | Counts bits. |
 | `into_unused()` | Ends the supply, and hands back the bits that no draw has read. |
 
 An impossible request fails with `:empty_range`, `:single_item` or `:impossible_size`, and uses no
 bits. A draw that fails leaves your items as they were.
+
+## Pools
+A pool remembers what has left it, so you can deal a few cards at a time, or add to a sample with no
+repeats. Drawing some and then more gives the same positions, from as many bits, as drawing them all
+at once, provided you repeat any draw that runs out. A pool belongs to no supply, and only `draw`
+uses bits.
+
+| Call | What it does |
+|-|-|
+| `Pool(size)` | Makes a pool of the positions from 0 to `size - 1`, for any size from 0 to the largest Int. |
+| `pool.remaining()` | Returns how many positions are left. |
+| `pool.has(number)` | Returns whether a number is in the pool. |
+| `pool.take_out(positions)` | Removes positions that you name, just as if they'd been drawn in that order. |
+| `pool.put_back(positions)` | Puts back positions that have left, so that they can be drawn again. |
+
+A negative size, or a count below 0 or above the number left, fails with `:impossible_size`. Taking
+out a number that isn't in the pool, putting back one that hasn't left it, or naming one twice,
+refuses the whole list with `:wrong_position`. A call that fails leaves the pool as it was, even if
+there were bits for part of a draw.
+
+To rebuild a pool without the old bits, make a new one of the same size. Then take out what was
+drawn or taken out, and put back what was put back, all in the order that it happened. Another order
+is just as fair, but the same bits may then draw other positions.
 
 ## Running out
 No number of bits is always enough, since some tries have to be rejected. On average, a number below
@@ -65,7 +96,8 @@ fn deal(edit bits: Bits, edit deck: [Text]) {
 
 If you ask for something else instead, that draw starts after the bits that ran out. They're known
 to be bits that a draw couldn't finish on, so they're no longer fair. For the same reason, don't put
-them in a new supply for a different request.
+them in a new supply for a different request. A draw from a pool is repeated by one with the same
+count and the same number left, from any pool, and by no other kind of draw.
 
 A supply doesn't give back the bits that it has used, so to replay its draws, keep all that you add.
 If you repeated every draw that ran out, the replay can have them all from the start. If you gave up
@@ -90,6 +122,11 @@ This is enough to repeat a draw in another language, and it won't change. Positi
 - **k positions of n.** For each j from n - k to n - 1, make a pick below j + 1, and take that
   position, or j if it's already taken. If k > n - k, draw n - k positions that way, and take all the
   others.
+- **A pool** is a row, at first in rising order. For each position wanted, make a pick below the
+  number left, swap the first of the row with the one at that place, and remove the new first. So a
+  fresh pool deals the order that a shuffle would give from the same bits.
+- **Taking out** moves the row in the same way for each position in turn: swap it with the first, and
+  remove it. **Putting back** puts each in turn at the front of the row.
 
 ## What's proved
 fairdraw.stet proves that every call follows the rules in core/rules.stet, and proved.stet has the
