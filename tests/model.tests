@@ -1,5 +1,5 @@
 // Compares the package with a slow version that's written from README.md's account of each draw.
-import fairdraw { Bits }
+import fairdraw { Bits, Pool }
 import random
 
 type Model { digits: Text, used: Int = 0 }
@@ -59,6 +59,17 @@ fn Model.subset(edit self, size: Int, count: Int) -> List<Int> {
   chosen.sorted()
 }
 
+fn Model.draw(edit self, edit row: List<Int>, count: Int) -> List<Int> {
+  var after = copy row, drawn = List<Int>()
+  for _ in 0..count {
+    after.swap(0, Int(@pick(after.size)))
+    drawn.push(after.remove(0))
+  }
+
+  row = after
+  drawn
+}
+
 fn numbers(size: Size) -> List<Int> { List.filled_by(size, position => position) }
 
 type Few = Int where 0 <= it <= 20
@@ -70,6 +81,7 @@ type Request =
   | derange(Few)
   | subset(Few, Few)
   | positions(Int, Few)
+  | pool(Few, Few)
 
 fn is_possible(request: Request) -> Bool {
   match request {
@@ -79,6 +91,7 @@ fn is_possible(request: Request) -> Bool {
     :derange(size) => size != 1
     :subset(size, count) => count <= size
     :positions(size, count) => count <= size
+    :pool(size, count) => count <= size
   }
 }
 
@@ -90,6 +103,10 @@ fn Model.answer(edit self, request: Request) -> List<Int> {
     :derange(size) => @derange(size)
     :subset(size, count) => @subset(size, count)
     :positions(size, count) => @subset(size, count)
+    :pool(size, count) => {
+      var row = numbers(size)
+      @draw(edit row, count)
+    }
   }
 }
 
@@ -109,6 +126,10 @@ fn answer(edit bits: Bits, request: Request) -> List<Int> {
     }
     :subset(size, count) => bits.subset(numbers(size), count)
     :positions(size, count) => bits.subset_positions(size, count)
+    :pool(size, count) => {
+      var pool = Pool(size)
+      bits.draw(edit pool, count)
+    }
   }
 }
 
@@ -182,6 +203,7 @@ fn shape(request: Request) -> Text {
     :derange(size) => "derange {size}"
     :subset(size, count) => "{count} of {size}"
     :positions(size, count) => "{count} of {size}"
+    :pool(size, count) => "{count} from a pool of {size}"
   }
 }
 
@@ -203,6 +225,12 @@ const similar_requests: List<Request> = [
   :positions(6, 2),
   :positions(5, 2),
   :subset(5, 6),
+  :pool(6, 0),
+  :pool(6, 1),
+  :pool(6, 2),
+  :pool(5, 2),
+  :pool(5, 5),
+  :pool(5, 6),
 ]
 
 test "a supply that keeps running out agrees with the model" (seed: u32) {
@@ -233,4 +261,95 @@ test "a supply that keeps running out agrees with the model" (seed: u32) {
   }
 
   expect bits.into_unused() == model.digits.bytes[model.used..].map(digit => digit == '1')
+}
+
+// Each of these returns the row after the call, or none if the call is refused.
+fn taken_out(take row: List<Int>, positions: [Int]) -> List<Int>? {
+  for position in positions {
+    row.swap(0, try row.find(position))
+    _ = row.remove(0)
+  }
+
+  row
+}
+
+fn put_back(take row: List<Int>, size: Int, positions: [Int]) -> List<Int>? {
+  for position in positions {
+    if row.has(position) or not (0 <= position < size) { return none }
+    row.insert(0, position)
+  }
+
+  row
+}
+
+// The pools are small and of about one size, so that a draw from one often repeats the other's.
+test "two pools on a supply that keeps running out agree with the model" (seed: u32, least: Few) {
+  var generator = random.new(seed)
+  sizes = [least, least + 1]
+  var pools = sizes.map(size => Pool(size)), rows = sizes.map(size => numbers(size))
+  var bits = Bits([]), model = Model.new([]), ran_out: (Text, Int)? = none
+  for _ in 0..400 {
+    which = generator.below(2)
+    edit pool = pools[which]
+    edit row = rows[which]
+    named = List.filled_by(generator.below(4), _ => generator.below(sizes[which] + 2) - 1)
+    match generator.below(6) {
+      0 => if taken_out(row, named) is some(after) {
+        pool.take_out(named)
+        row = after
+      } else {
+        expect pool.take_out(named) fails :wrong_position
+      }
+      1 | 2 | 3 => if put_back(row, sizes[which], named) is some(after) {
+        pool.put_back(named)
+        row = after
+      } else {
+        expect pool.put_back(named) fails :wrong_position
+      }
+      else => {
+        more = List.filled_by(generator.below(5), _ => generator.below(2) == 1)
+        bits.add_bools(more)
+        for bit in more {
+          model.digits.push(if bit { '1' } else { '0' })
+        }
+
+        count = generator.below(5) - 1
+        if 0 <= count <= row.size {
+          request = "{count} of {row.size}"
+          if ran_out.take() is some((earlier, start)) and earlier == request { model.used = start }
+          start = model.used
+          expected = some(model.draw(edit row, count)) catch _ { none }
+          expect (some(bits.draw(edit pool, count)) catch :out_of_bits { none }) == expected
+          if expected is none { ran_out = (request, start) }
+        } else {
+          expect bits.draw(edit pool, count) fails :impossible_size
+        }
+      }
+    }
+
+    expect bits.used() == model.used and pool.remaining() == row.size
+    for number in -1..=sizes[which] { expect pool.has(number) == row.has(number) }
+  }
+}
+
+test "a pool that's emptied a few at a time deals a shuffle's order" (seed: u32, size: Hundreds) {
+  var generator = random.new(seed)
+  var pool = Pool(size), late = Bits([]), bytes = List<u8>(), dealt = List<Int>()
+  while pool.remaining() > 0 {
+    count = generator.below(min(pool.remaining(), 9) + 1)
+    loop {
+      dealt += late.draw(edit pool, count) catch :out_of_bits {
+        more = generator.bytes(1)
+        late.add_bytes(more)
+        bytes.extend(more)
+        continue
+      }
+
+      break
+    }
+  }
+
+  var early = Bits(bytes), items = numbers(size)
+  early.shuffle(edit items)
+  expect dealt == items and late.used() == early.used()
 }
