@@ -1,6 +1,6 @@
 // Tries every string of bits of some length, and counts how many give each outcome. The counts
 // have to be exactly equal at every length, so that a short supply is as fair as a long one.
-import fairdraw { Bits, Problem }
+import fairdraw { Bits, Pool, Problem }
 
 // Counts the strings of this length that give each outcome, and leaves out those that run out.
 fn tally(length: Size, draw: fn(edit Bits) -> List<Int> fails Problem) -> Map<List<Int>, Int> {
@@ -62,6 +62,28 @@ test "every subset is equally likely" {
   }
 }
 
+test "every ordered choice from a pool is equally likely, after some have left and come back" {
+  for count, choices in [1, 5, 20, 60, 120, 120] {
+    expect_fair(choices, 11, (edit bits) => {
+      var pool = Pool(7)
+      pool.take_out([4, 0, 6, 1])
+      pool.put_back([6, 4])
+      drawn = bits.draw(edit pool, count)
+      expect Set.of(drawn).size == count and not drawn.has(0) and not drawn.has(1)
+      drawn
+    })
+  }
+}
+
+test "a pool is still fair once part of a hand has been put back" {
+  expect_fair(4 * 3 * 3 * 2, 12, (edit bits) => {
+    var pool = Pool(4)
+    hand = bits.draw(edit pool, 2)
+    pool.put_back([hand[0]])
+    hand + bits.draw(edit pool, 2)
+  })
+}
+
 test "two draws are independent" {
   expect_fair(3 * 5, 11, (edit bits) => [bits.below(3), bits.below(5)])
 }
@@ -87,6 +109,7 @@ table Kind    | outcomes: Int {
   shuffle     | 6
   derangement | 2
   subset      | 3
+  pool        | 6
 }
 
 fn draw(edit bits: Bits, kind: Kind) -> List<Int> fails Problem {
@@ -96,6 +119,10 @@ fn draw(edit bits: Bits, kind: Kind) -> List<Int> fails Problem {
     :shuffle => bits.shuffle(edit items)
     :derangement => bits.derange(edit items)
     :subset => return bits.subset(items, 2)
+    :pool => {
+      var pool = Pool(3)
+      return bits.draw(edit pool, 2)
+    }
   }
 
   items
