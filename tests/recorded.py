@@ -45,6 +45,33 @@ class Supply:
         return sorted(taken)
 
 
+class Pool:
+    """The row is written out at its front, and elsewhere only where it has changed."""
+
+    def __init__(self, size):
+        self.front, self.start, self.size, self.changed = [], 0, size, {}
+
+    def left(self):
+        return len(self.front) + self.size - self.start
+
+    def remove(self, place):
+        if not self.front:
+            self.front.append(self.changed.pop(self.start, self.start))
+            self.start += 1
+        if place < len(self.front):
+            self.front[0], self.front[place] = self.front[place], self.front[0]
+        else:
+            at = self.start + place - len(self.front)
+            self.front[0], self.changed[at] = self.changed.get(at, at), self.front[0]
+        return self.front.pop(0)
+
+    def draw(self, supply, count):
+        return [self.remove(supply.pick(self.left())) for _ in range(count)]
+
+    def put_back(self, positions):
+        self.front[:0] = reversed(positions)
+
+
 def digest(numbers):
     return hashlib.sha256(" ".join(map(str, numbers)).encode()).hexdigest()[:16]
 
@@ -61,3 +88,10 @@ for draw in orders.shuffle, orders.derange:
 samples = Supply("samples")
 for n, k in (10**6, 500), (2**63 - 1, 300), (600, 300), (601, 301), (1000, 900), (200_000, 70_000):
     print("subset", n, k, digest(samples.subset(n, k)), samples.used)
+
+pools = Supply("pools")
+for n in 1000, 12_000, 2**63 - 1:
+    pool = Pool(n)
+    first = pool.draw(pools, 600)
+    pool.put_back(first[:300])
+    print("pool", n, digest(first + pool.draw(pools, 700)), pools.used)

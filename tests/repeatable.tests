@@ -2,7 +2,7 @@
 // separate program, in Python with its unlimited integers, from README.md's account of each draw.
 // recorded.py prints those of every test but the first.
 import codec
-import fairdraw { Bits }
+import fairdraw { Bits, Pool }
 import sha256
 
 const recorded = "6e340b9cffb37a989ca544e6bb780a2c78901d3fb33738768511a30617afa01d"
@@ -92,5 +92,25 @@ test "large samples are still drawn as recorded" {
     (200_000, 70_000, "72bc8530c548d1c1", 1_344_397),
   ] {
     expect digest(bits.subset_positions(population, count)) == expected and bits.used() == used
+  }
+}
+
+test "pools still deal as recorded, and so do those that are rebuilt" {
+  is_rebuilt = each(false, true)
+  var bits = supply("pools", 500)
+  for (size, expected, used) in [
+    (1000, "f915f2708c841051", 12_608),
+    (12_000, "f174019e0bbd20b4", 31_873),
+    (Int.max_value(), "b9365492542ed16c", 113_773),
+  ] {
+    var pool = Pool(size)
+    first = bits.draw(edit pool, 600)
+    if is_rebuilt {
+      pool = Pool(size)
+      pool.take_out(first)
+    }
+
+    pool.put_back(first[..300])
+    expect digest(first + bits.draw(edit pool, 700)) == expected and bits.used() == used
   }
 }
