@@ -20,8 +20,9 @@ fn main() {
   invoices = bits.subset_positions(1_000_000, 3)
 
   var deck = Pool(52)
+  deck.take_out([0, 13])  // These two are already on the table.
   hand = bits.draw(edit deck, 5)
-  deck.put_back(hand.first_items(2))  // Only these two can be drawn again.
+  deck.put_back(hand.first_items(2))  // The discards can be drawn again.
   replacements = bits.draw(edit deck, 2)
 
   Console.print("{die} {players} {invoices} {hand} {replacements}, from {bits.used()} bits")

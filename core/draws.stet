@@ -3,7 +3,7 @@
 
 must not panic
 
-import ./orders { are_swaps, move_everything }
+import ./orders { are_first_swaps, are_swaps, move_everything }
 import ./rules { Count, DerangementSize, Request, drawn, drawn_after, members, outcome_of, picked }
 import ./tape { Tape }
 
@@ -63,9 +63,24 @@ pub fn shuffle_swaps(edit tape: Tape, size: Size) -> List<Int>? {
 // Picks the first few swaps of a shuffle, for a pool that has this many positions left.
 pub fn pool_swaps(edit tape: Tape, left: Int, count: Int) -> List<Int>? {
   require 0 <= count <= left
+  claim tape.bits() == (old tape).bits() and tape.position >= old tape.position
+  claim if result is some(swaps) {
+    swaps.size == count and are_first_swaps(swaps, left)
+  } else {
+    tape.position == tape.size
+  }
+
+  claim follows_rules(:pool(left, count), old tape, tape, result)
+  claim terminates
 
   var swaps = List<Int>()
-  for place in 0..count { swaps.push(place + Int(try pick(edit tape, left - place))) }
+  for place in 0..count {
+    invariant swaps.size == place
+    invariant is_on_course(:pool(left, count), old tape, tape, swaps)
+
+    swaps.push(place + Int(try pick(edit tape, left - place)))
+  }
+
   swaps
 }
 

@@ -15,6 +15,11 @@ pub spec fn are_swaps(swaps: [Int], size: Int) -> Bool {
   swaps.size == size and every position, other in swaps { position <= other < size }
 }
 
+// The same, for a shuffle that may stop early.
+pub spec fn are_first_swaps(swaps: [Int], size: Int) -> Bool {
+  swaps.size <= size and every position, other in swaps { position <= other < size }
+}
+
 // Whether each position that's swapped with itself had already lost its own item.
 pub spec fn move_everything(swaps: [Int]) -> Bool {
   every position, other in swaps { other != position or swaps[..position].has(position) }

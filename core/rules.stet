@@ -104,6 +104,18 @@ pub spec fn members(choices: [Int], limit: Int, were_chosen: Bool) -> [Int] {
   if choices.has(limit - 1) == were_chosen { lower + [limit - 1] } else { lower }
 }
 
+// A pool's row, once its first has been swapped with the one at some place, and that one removed.
+pub spec fn without_place(row: [Int], place: Int) -> [Int] {
+  if 0 <= place < row.size { row.swapped(0, place)[1..] } else { row }
+}
+
+// A pool's row, once each of these positions in turn has left it that way.
+pub spec fn taken_out(row: [Int], positions: [Int]) -> [Int] {
+  last = positions.last() else return row
+  before = taken_out(row, positions[..positions.size - 1])
+  if before.find(last) is some(place) { without_place(before, place) } else { before }
+}
+
 // This shows that a draw ends. A derangement can start again, but then it has to read a bit.
 pub spec fn steps_before_a_read(request: Request, choices: [Int]) -> Int {
   if request is :derangement(_) and choices.is_empty() {

@@ -1,17 +1,23 @@
 // Exactly one run of picks leads to each order, since each step has just one pick that brings the
 // right item to its position. A derangement only starts again on a pick that's wrong for all of
-// them.
+// them. A draw from a pool is a shuffle that stops early.
 
-import ../core/orders { move_everything, no_position_is_kept, swapped_by, swaps_follow_positions }
+import ../core/orders {
+  are_first_swaps, move_everything, no_position_is_kept, swapped_by, swaps_follow_positions,
+}
 import ../core/rules { Request, steps, with_pick }
 import ./counting { runs, runs_below }
 
-// Whether a request is a shuffle or a derangement, and may put the items in this order.
+// Whether a request is a shuffle, a derangement or a draw from a pool, and may give this order.
 pub spec fn permits_order(request: Request, order: [Int]) -> Bool {
   match request {
     :shuffle(size) => is_permutation(order, range_list(0, size))
     :derangement(size) => is_permutation(order, range_list(0, size))
       and every position, source in order { source != position }
+    :pool(left, count) => 0 <= count <= left
+      and order.size == count
+      and order.all_distinct(place => place)
+      and every place in order { 0 <= place < left }
     else => false
   }
 }
@@ -23,14 +29,19 @@ pub proof fn one_run_for_an_order(request: Request, order: [Int]) {
   runs_after(request, [], order)
 }
 
+// How many items the swaps are among.
+spec fn width(request: Request) -> Int {
+  if request is :pool(left, _) { left } else { steps(request) }
+}
+
 spec fn is_reachable(request: Request, swaps: [Int]) -> Bool {
   swaps.size <= steps(request)
-    and (every position, other in swaps { position <= other < steps(request) })
-    and (request is :shuffle(_) or move_everything(swaps))
+    and are_first_swaps(swaps, width(request))
+    and (request is not :derangement(_) or move_everything(swaps))
 }
 
 spec fn so_far(request: Request, swaps: [Int]) -> [Int] {
-  swapped_by(range_list(0, max(steps(request), 0)), swaps)
+  swapped_by(range_list(0, max(width(request), 0)), swaps)
 }
 
 // Whether the positions that are settled have the items that this order has there.
@@ -42,20 +53,24 @@ spec fn agrees(request: Request, swaps: [Int], order: [Int]) -> Bool {
 proof fn runs_after(request: Request, swaps: [Int], order: [Int]) {
   require permits_order(request, order), is_reachable(request, swaps)
   claim runs(request, swaps, order) == if agrees(request, swaps, order) { 1 } else { 0 }
-  decreases (steps(request) - swaps.size, steps(request) + 1)
+  decreases (steps(request) - swaps.size, width(request) + 1)
 
-  size = steps(request)
-  if swaps.size == size { return }
+  if swaps.size == steps(request) { return }
+  size = width(request)
   runs_among(request, swaps, size - swaps.size, order)
   if agrees(request, swaps, order) {
     swaps_follow_positions(range_list(0, size), swaps)
+    if request is not :pool(_, _) {
+      permutation_distinct(order, range_list(0, size), place => place)
+    }
+
     is_unsettled_once(so_far(request, swaps), order, size, swaps.size)
   }
 }
 
 proof fn runs_among(request: Request, swaps: [Int], limit: Int, order: [Int]) {
   require permits_order(request, order), is_reachable(request, swaps), order.size == steps(request)
-  require swaps.size < steps(request), 0 <= limit <= steps(request) - swaps.size
+  require swaps.size < steps(request), 0 <= limit <= width(request) - swaps.size
 
   spec step = swaps.size
   claim runs_below(request, swaps, limit, order)
@@ -79,17 +94,22 @@ proof fn runs_among(request: Request, swaps: [Int], limit: Int, order: [Int]) {
 }
 
 proof fn after_a_swap(request: Request, swaps: [Int], other: Int, order: [Int]) {
-  require swaps.size <= other < steps(request), order.size == steps(request)
+  require swaps.size <= other < width(request), swaps.size < order.size == steps(request)
   claim agrees(request, swaps + [other], order)
     == (agrees(request, swaps, order) and so_far(request, swaps)[other] == order[swaps.size])
 }
 
 proof fn is_unsettled_once(now: [Int], order: [Int], size: Int, step: Int) {
-  require 0 <= step < size, now.size == size, order.size == size, now[..step] == order[..step]
-  require is_permutation(now, range_list(0, size)), is_permutation(order, range_list(0, size))
+  require 0 <= step < order.size <= size, now.size == size, now[..step] == order[..step]
+  require is_permutation(now, range_list(0, size))
+  require order.all_distinct(place => place), 0 <= order[step] < size
   claim now[step..].count_of(order[step]) == 1
 
   item = order[step]
   permutation_count_of(now, range_list(0, size), item)
   prove range_list(0, size).count_of(item) <= 1
+  prove range_list(0, size)[item] == item
+  prove now.count_of(item) == 1
+  prove every at in 0..step { now[at] == order[at] and order[at] != item }
+  prove now[..step].count_of(item) == 0
 }
