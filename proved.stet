@@ -6,9 +6,10 @@ import ./core/row { Natural }
 import ./core/rules { Count, DerangementSize, Request, drawn }
 import ./core/series { Call, Reply, replies }
 import ./core/tape { unpacked }
-import ./fairdraw { Bits }
+import ./fairdraw { Bits, Pool }
 import ./proofs/costs { one_try_is_cheap, spent_after }
 import ./proofs/counting { equal_runs_give_equal_odds, odds_after, odds_of_an_integer }
+import ./proofs/dealing { dealt, dealt_is_drawn }
 import ./proofs/independence { alike_replies_have_equal_odds, are_alike }
 import ./proofs/outcomes { permits, runs_for_an_outcome }
 import ./proofs/playing { Answer, ask, is_possible, play, reply_of }
@@ -230,4 +231,25 @@ pub fn real_answers(calls: [Call], bits: [Bool]) -> List<Answer?> {
   claim result.map(answer => reply_of(answer)) == seen and are_alike(calls, seen, seen)
 
   play(calls, bits)
+}
+
+// A real draw from a pool, whatever happened to the pool and the supply before, is the one that
+// `dealt` makes a position at a time.
+pub fn real_deal(edit supply: Bits, edit pool: Pool, count: Int) -> List<Int>? {
+  proved require 0 <= count <= pool.positions().size
+
+  spec row = (old pool).positions()
+  spec bits = (old supply).supply_for(:pool(row.size, count))
+  claim supply.has_drawn(old supply, :pool(row.size, count), result is not none)
+  claim match dealt(row, count, bits) {
+    some(hand) => result is some(positions)
+      and positions == hand.positions
+      and pool.positions() == hand.row
+      and every next: Request { supply.supply_for(next) == hand.rest }
+    none => result is none and identical(pool, old pool)
+  }
+
+  proof pool.is_well_formed()
+  proof dealt_is_drawn(row, count, bits)
+  supply.draw(edit pool, count) catch _ { none }
 }

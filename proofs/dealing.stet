@@ -1,0 +1,91 @@
+// A draw from a pool, one position at a time, as README.md words it. The other rules draw places in
+// the row, and this shows that the two agree.
+
+import ../core/orders { are_first_swaps, is_taken_from, swapped_by, swaps_follow_positions }
+import ../core/rules { Request, drawn, drawn_after, picked, taken_out, without_place }
+
+// What was drawn, and what's left of the row and of the bits.
+pub spec data Dealt { positions: List<Int>, row: List<Int>, rest: List<Bool> }
+
+// What a draw takes from a row, or none if the bits run out.
+pub spec fn dealt(row: [Int], count: Int, bits: [Bool]) -> Dealt? {
+  decreases max(count, 0)
+
+  if count <= 0 or row.is_empty() { return Dealt { positions: [], row, rest: bits } }
+  pick = try picked(row.size, 1, 0, bits)
+  first = try row.get(pick.value)
+  later = try dealt(without_place(row, pick.value), count - 1, pick.rest)
+  Dealt { ..later, positions: [first] + later.positions }
+}
+
+pub proof fn dealt_is_drawn(row: [Int], count: Int, bits: [Bool]) {
+  require 0 <= count <= row.size <= Int.max_value(), row.all_distinct(position => position)
+  claim match drawn(:pool(row.size, count), bits) {
+    some(found) => dealt(row, count, bits) is some(hand)
+      and is_taken_from(hand.positions, row, found.outcome)
+      and hand.row == taken_out(row, hand.positions)
+      and hand.rest == found.rest
+    none => dealt(row, count, bits) is none
+  }
+
+  dealt_after(row, count, [], bits)
+  dealt_is_taken_out(row, count, bits)
+}
+
+proof fn dealt_after(row: [Int], count: Int, swaps: [Int], bits: [Bool]) {
+  require swaps.size <= count <= row.size <= Int.max_value(), are_first_swaps(swaps, row.size)
+
+  spec done = swaps.size
+  spec now = swapped_by(row, swaps)
+  claim match drawn_after(:pool(row.size, count), swaps, bits) {
+    some(found) => dealt(now[done..], count - done, bits) is some(hand)
+      and is_taken_from(now[..done] + hand.positions, row, found.outcome)
+      and hand.rest == found.rest
+    none => dealt(now[done..], count - done, bits) is none
+  }
+
+  decreases count - swaps.size
+
+  if done == count {
+    swaps_follow_positions(row, swaps)
+    return
+  }
+
+  pick_is_in_range(row.size - done, 1, 0, bits)
+  pick = picked(row.size - done, 1, 0, bits) else return
+  next = swapped_by(row, swaps + [done + pick.value])
+  prove next == now.swapped(done, done + pick.value)
+  prove next[done + 1..] == without_place(now[done..], pick.value)
+  prove next[..done + 1] == now[..done] + [now[done..][pick.value]]
+  dealt_after(row, count, swaps + [done + pick.value], pick.rest)
+  if dealt(next[done + 1..], count - done - 1, pick.rest) is some(later) {
+    prove next[..done + 1] + later.positions
+      == now[..done] + ([now[done..][pick.value]] + later.positions)
+  }
+}
+
+proof fn pick_is_in_range(count: Int, range: Int, value: Int, bits: [Bool]) {
+  require count >= 1, value >= 0
+  claim if picked(count, range, value, bits) is some(pick) { 0 <= pick.value < count }
+}
+
+proof fn dealt_is_taken_out(row: [Int], count: Int, bits: [Bool]) {
+  require row.all_distinct(position => position)
+  claim if dealt(row, count, bits) is some(hand) { hand.row == taken_out(row, hand.positions) }
+  decreases max(count, 0)
+
+  if count <= 0 or row.is_empty() { return }
+  pick = picked(row.size, 1, 0, bits) else return
+  first = row.get(pick.value) else return
+  dealt_is_taken_out(without_place(row, pick.value), count - 1, pick.rest)
+  later = dealt(without_place(row, pick.value), count - 1, pick.rest) else return
+  prove row.find(first) == pick.value
+  prove taken_out(row, [first]) == without_place(row, pick.value)
+  taken_out_in_two_parts(row, [first], later.positions)
+}
+
+proof fn taken_out_in_two_parts(row: [Int], a: [Int], b: [Int]) {
+  claim taken_out(row, a + b) == taken_out(taken_out(row, a), b)
+
+  if b.size > 0 { taken_out_in_two_parts(row, a, b[..b.size - 1]) }
+}
