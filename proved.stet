@@ -9,7 +9,9 @@ import ./core/tape { unpacked }
 import ./fairdraw { Bits, Pool }
 import ./proofs/costs { one_try_is_cheap, spent_after }
 import ./proofs/counting { equal_runs_give_equal_odds, odds_after, odds_of_an_integer }
-import ./proofs/dealing { dealt, dealt_is_drawn }
+import ./proofs/dealing {
+  a_choice_has_its_places, choices_have_equal_odds, deals, dealt, dealt_is_drawn, places_in,
+}
 import ./proofs/independence { alike_replies_have_equal_odds, are_alike }
 import ./proofs/outcomes { permits, runs_for_an_outcome }
 import ./proofs/playing { Answer, ask, is_possible, play, reply_of }
@@ -168,6 +170,14 @@ pub proof fn subsets_are_cheap(population: Natural, count: Natural, length: Size
   one_try_is_cheap(:subset(population, count), length)
 }
 
+pub proof fn pool_draws_are_cheap(left: Natural, count: Natural, length: Size) {
+  require count <= left
+  claim averages_at_most(:pool(left, count), length, fewest_bits(:pool(left, count)) + count)
+
+  fewest_are_digits(:pool(left, count), 0)
+  one_try_is_cheap(:pool(left, count), length)
+}
+
 // A derangement costs at most as much as three shuffles may.
 pub proof fn derangements_are_cheap(size: DerangementSize, length: Size) {
   claim averages_at_most(:derangement(size), length, 3 * (fewest_bits(:shuffle(size)) + size))
@@ -252,4 +262,32 @@ pub fn real_deal(edit supply: Bits, edit pool: Pool, count: Int) -> List<Int>? {
   proof pool.is_well_formed()
   proof dealt_is_drawn(row, count, bits)
   supply.draw(edit pool, count) catch _ { none }
+}
+
+// This is about every pool, so it holds whatever was drawn, taken out or put back before.
+pub proof fn pool_draws_are_fair(pool: Pool, length: Size, a: [Int], b: [Int]) {
+  require pool.offers(a), pool.offers(b), a.size == b.size
+  claim strings(length).count(bits => deals(pool.positions(), bits, a))
+    == strings(length).count(bits => deals(pool.positions(), bits, b))
+
+  pool.is_well_formed()
+  pigeonhole(a, position => position, pool.positions())
+  choices_have_equal_odds(pool.positions(), length, a, b)
+}
+
+// The laws about any request, and about a series of them, speak of the places in a pool's row. Each
+// ordered choice from a pool comes out just when one permitted list of places does, so those laws
+// hold of it too: it can come out, and it's fair after running out.
+pub proof fn a_choice_is_one_outcome(pool: Pool, chosen: [Int], bits: [Bool]) {
+  require pool.offers(chosen)
+
+  spec request = Request.pool(pool.remaining(), min(chosen.size, pool.remaining()))
+  spec places = places_in(pool.positions(), chosen)
+  claim permits(request, places)
+  claim deals(pool.positions(), bits, chosen)
+    == (drawn(request, bits) is some(found) and found.outcome == places)
+
+  pool.is_well_formed()
+  pigeonhole(chosen, position => position, pool.positions())
+  a_choice_has_its_places(pool.positions(), chosen, bits)
 }

@@ -3,6 +3,9 @@
 
 import ../core/orders { are_first_swaps, is_taken_from, swapped_by, swaps_follow_positions }
 import ../core/rules { Request, drawn, drawn_after, picked, taken_out, without_place }
+import ./counting { equal_runs_give_equal_odds, odds_after, runs }
+import ./rolls { strings }
+import ./shuffles { one_run_for_an_order, permits_order }
 
 // What was drawn, and what's left of the row and of the bits.
 pub spec data Dealt { positions: List<Int>, row: List<Int>, rest: List<Bool> }
@@ -88,4 +91,64 @@ proof fn taken_out_in_two_parts(row: [Int], a: [Int], b: [Int]) {
   claim taken_out(row, a + b) == taken_out(taken_out(row, a), b)
 
   if b.size > 0 { taken_out_in_two_parts(row, a, b[..b.size - 1]) }
+}
+
+// The places in a row that some positions are at.
+pub spec fn places_in(row: [Int], chosen: [Int]) -> [Int] {
+  chosen.map(position => row.find(position) else row.size)
+}
+
+// Whether these bits draw just these positions from a row, in this order.
+pub spec fn deals(row: [Int], bits: [Bool], chosen: [Int]) -> Bool {
+  dealt(row, chosen.size, bits) is some(hand) and hand.positions == chosen
+}
+
+// Whether a row could be a pool's, and these are some of its positions, with none named twice.
+pub spec fn is_choice(row: [Int], chosen: [Int]) -> Bool {
+  row.size <= Int.max_value()
+    and row.all_distinct(position => position)
+    and chosen.size <= row.size
+    and chosen.all_distinct(position => position)
+    and every position in chosen { row.has(position) }
+}
+
+pub proof fn a_choice_has_its_places(row: [Int], chosen: [Int], bits: [Bool]) {
+  require is_choice(row, chosen)
+
+  spec request = Request.pool(row.size, chosen.size)
+  spec places = places_in(row, chosen)
+  claim permits_order(request, places)
+  claim deals(row, bits, chosen)
+    == (drawn(request, bits) is some(found) and found.outcome == places)
+
+  prove is_taken_from(chosen, row, places)
+  dealt_is_drawn(row, chosen.size, bits)
+}
+
+pub proof fn choices_have_equal_odds(row: [Int], length: Int, a: [Int], b: [Int]) {
+  require length >= 0, is_choice(row, a), is_choice(row, b), a.size == b.size
+  claim strings(length).count(bits => deals(row, bits, a))
+    == strings(length).count(bits => deals(row, bits, b))
+
+  odds_of_a_choice(row, length, a)
+  odds_of_a_choice(row, length, b)  // So both have one run of picks.
+  equal_runs_give_equal_odds(:pool(row.size, a.size), length, places_in(row, a), places_in(row, b))
+}
+
+proof fn odds_of_a_choice(row: [Int], length: Int, chosen: [Int]) {
+  require is_choice(row, chosen)
+
+  spec request = Request.pool(row.size, chosen.size)
+  spec places = places_in(row, chosen)
+  claim runs(request, [], places) == 1
+  claim strings(length).count(bits => deals(row, bits, chosen))
+    == odds_after(request, [], length, places)
+
+  a_choice_has_its_places(row, chosen, [])
+  one_run_for_an_order(request, places)
+  prove every bits in strings(length) {
+    deals(row, bits, chosen) == (drawn(request, bits) is some(found) and found.outcome == places)
+  } by {
+    a_choice_has_its_places(row, chosen, bits)
+  }
 }
