@@ -10,7 +10,8 @@ import ./fairdraw { Bits, Pool }
 import ./proofs/costs { one_try_is_cheap, spent_after }
 import ./proofs/counting { equal_runs_give_equal_odds, odds_after, odds_of_an_integer }
 import ./proofs/dealing {
-  a_choice_has_its_places, choices_have_equal_odds, deals, dealt, dealt_is_drawn, places_in,
+  a_choice_has_its_places, all_of_a_pool_is_a_shuffle, choices_have_equal_odds, deals, dealt,
+  dealt_in_two_parts, dealt_is_drawn, places_in,
 }
 import ./proofs/independence { alike_replies_have_equal_odds, are_alike }
 import ./proofs/outcomes { permits, runs_for_an_outcome }
@@ -262,6 +263,40 @@ pub fn real_deal(edit supply: Bits, edit pool: Pool, count: Int) -> List<Int>? {
   proof pool.is_well_formed()
   proof dealt_is_drawn(row, count, bits)
   supply.draw(edit pool, count) catch _ { none }
+}
+
+// Two real draws give the positions that one would, and leave the same row and the same bits. One
+// of them runs out just if that one would.
+pub fn some_and_then_more(edit supply: Bits, edit pool: Pool, first: Int, more: Int) -> List<Int>? {
+  proved require first >= 0 and more >= 0 and first + more <= pool.positions().size
+
+  spec row = (old pool).positions()
+  spec bits = (old supply).supply_for(:pool(row.size, first))
+  claim match dealt(row, first + more, bits) {
+    some(hand) => result is some(positions)
+      and positions == hand.positions
+      and pool.positions() == hand.row
+      and every next: Request { supply.supply_for(next) == hand.rest }
+    none => result is none
+  }
+
+  proof dealt_in_two_parts(row, first, more, bits)
+  earlier = try real_deal(edit supply, edit pool, first)
+  later = try real_deal(edit supply, edit pool, more)
+  earlier + later
+}
+
+// Drawing all of a fresh pool gives a shuffle's order, from as many bits.
+pub proof fn a_fresh_pool_deals_a_shuffle(size: Size, bits: [Bool]) {
+  claim match drawn(:shuffle(size), bits) {
+    some(found) => dealt(range_list(0, size), size, bits) is some(hand)
+      and hand.positions == found.outcome
+      and hand.rest == found.rest
+    none => dealt(range_list(0, size), size, bits) is none
+  }
+
+  all_of_a_pool_is_a_shuffle(size, [], bits)
+  dealt_is_drawn(range_list(0, size), size, bits)
 }
 
 // This is about every pool, so it holds whatever was drawn, taken out or put back before.

@@ -93,6 +93,39 @@ proof fn taken_out_in_two_parts(row: [Int], a: [Int], b: [Int]) {
   if b.size > 0 { taken_out_in_two_parts(row, a, b[..b.size - 1]) }
 }
 
+pub proof fn dealt_in_two_parts(row: [Int], first: Int, more: Int, bits: [Bool]) {
+  require first >= 0, more >= 0, first + more <= row.size
+
+  spec whole = dealt(row, first + more, bits)
+  claim if dealt(row, first, bits) is some(a) { a.row.size == row.size - first }
+  claim if dealt(row, first, bits) is some(a) and dealt(a.row, more, a.rest) is some(b) {
+    whole is some(both)
+      and both.positions == a.positions + b.positions
+      and both.row == b.row
+      and both.rest == b.rest
+  } else {
+    whole is none
+  }
+
+  decreases first
+
+  if first == 0 { return }
+  pick = picked(row.size, 1, 0, bits) else return
+  if 0 <= pick.value < row.size {
+    dealt_in_two_parts(without_place(row, pick.value), first - 1, more, pick.rest)
+  }
+}
+
+pub proof fn all_of_a_pool_is_a_shuffle(size: Size, swaps: [Int], bits: [Bool]) {
+  require swaps.size <= size
+  claim drawn_after(:pool(size, size), swaps, bits) == drawn_after(:shuffle(size), swaps, bits)
+  decreases size - swaps.size
+
+  if swaps.size == size { return }
+  pick = picked(size - swaps.size, 1, 0, bits) else return
+  all_of_a_pool_is_a_shuffle(size, swaps + [swaps.size + pick.value], pick.rest)
+}
+
 // The places in a row that some positions are at.
 pub spec fn places_in(row: [Int], chosen: [Int]) -> [Int] {
   chosen.map(position => row.find(position) else row.size)
