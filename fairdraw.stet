@@ -353,13 +353,6 @@ internal spec fn Pool.size(self) -> Int { @row.size }
 // A pool's row, written out.
 internal spec fn Pool.positions(self) -> [Int] { @row.positions() }
 
-internal proof fn Pool.is_well_formed(self) {
-  claim @positions().size == @remaining() and @positions().all_distinct(position => position)
-  claim every number: Int { @has(number) == @positions().has(number) }
-
-  @row.is_well_formed()
-}
-
 // Whether these are all in the pool, with none named twice.
 internal spec fn Pool.offers(self, chosen: [Int]) -> Bool {
   chosen.all_distinct(position => position) and every position in chosen { @has(position) }

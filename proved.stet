@@ -260,7 +260,6 @@ pub fn real_deal(edit supply: Bits, edit pool: Pool, count: Int) -> List<Int>? {
     none => result is none and identical(pool, old pool)
   }
 
-  proof pool.is_well_formed()
   proof dealt_is_drawn(row, count, bits)
   supply.draw(edit pool, count) catch _ { none }
 }
@@ -305,7 +304,6 @@ pub proof fn pool_draws_are_fair(pool: Pool, length: Size, a: [Int], b: [Int]) {
   claim strings(length).count(bits => deals(pool.positions(), bits, a))
     == strings(length).count(bits => deals(pool.positions(), bits, b))
 
-  pool.is_well_formed()
   pigeonhole(a, position => position, pool.positions())
   choices_have_equal_odds(pool.positions(), length, a, b)
 }
@@ -322,7 +320,6 @@ pub proof fn a_choice_is_one_outcome(pool: Pool, chosen: [Int], bits: [Bool]) {
   claim deals(pool.positions(), bits, chosen)
     == (drawn(request, bits) is some(found) and found.outcome == places)
 
-  pool.is_well_formed()
   pigeonhole(chosen, position => position, pool.positions())
   a_choice_has_its_places(pool.positions(), chosen, bits)
 }

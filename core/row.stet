@@ -94,9 +94,6 @@ pub fn Row.deal(edit self, swaps: [Int]) -> List<Int> {
   for done, other in swaps {
     invariant @size == old @size and @front == first + done and dealt.size == done
     invariant dealt + @positions() == swapped_by(before, swaps[..done])
-    invariant @positions() == taken_out(before, dealt)
-    invariant dealt.all_distinct(position => position)
-      and every position in dealt { (old self).has(position) }
     invariant every number: Int {
       @has(number) == ((old self).has(number) and not dealt.has(number))
     }

@@ -56,15 +56,11 @@ proof fn dealt_after(row: [Int], count: Int, swaps: [Int], bits: [Bool]) {
 
   pick_is_in_range(row.size - done, 1, 0, bits)
   pick = picked(row.size - done, 1, 0, bits) else return
-  next = swapped_by(row, swaps + [done + pick.value])
-  prove next == now.swapped(done, done + pick.value)
-  prove next[done + 1..] == without_place(now[done..], pick.value)
-  prove next[..done + 1] == now[..done] + [now[done..][pick.value]]
+
+  // One more swap leaves unsettled just the row that `dealt` goes on with.
+  prove swapped_by(row, swaps + [done + pick.value])[done + 1..]
+    == without_place(now[done..], pick.value)
   dealt_after(row, count, swaps + [done + pick.value], pick.rest)
-  if dealt(next[done + 1..], count - done - 1, pick.rest) is some(later) {
-    prove next[..done + 1] + later.positions
-      == now[..done] + ([now[done..][pick.value]] + later.positions)
-  }
 }
 
 proof fn pick_is_in_range(count: Int, range: Int, value: Int, bits: [Bool]) {
@@ -82,8 +78,6 @@ proof fn dealt_is_taken_out(row: [Int], count: Int, bits: [Bool]) {
   first = row.get(pick.value) else return
   dealt_is_taken_out(without_place(row, pick.value), count - 1, pick.rest)
   later = dealt(without_place(row, pick.value), count - 1, pick.rest) else return
-  prove row.find(first) == pick.value
-  prove taken_out(row, [first]) == without_place(row, pick.value)
   taken_out_in_two_parts(row, [first], later.positions)
 }
 
@@ -154,7 +148,6 @@ pub proof fn a_choice_has_its_places(row: [Int], chosen: [Int], bits: [Bool]) {
   claim deals(row, bits, chosen)
     == (drawn(request, bits) is some(found) and found.outcome == places)
 
-  prove is_taken_from(chosen, row, places)
   dealt_is_drawn(row, chosen.size, bits)
 }
 
@@ -177,7 +170,6 @@ proof fn odds_of_a_choice(row: [Int], length: Int, chosen: [Int]) {
   claim strings(length).count(bits => deals(row, bits, chosen))
     == odds_after(request, [], length, places)
 
-  a_choice_has_its_places(row, chosen, [])
   one_run_for_an_order(request, places)
   prove every bits in strings(length) {
     deals(row, bits, chosen) == (drawn(request, bits) is some(found) and found.outcome == places)

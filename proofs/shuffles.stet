@@ -106,10 +106,8 @@ proof fn is_unsettled_once(now: [Int], order: [Int], size: Int, step: Int) {
   claim now[step..].count_of(order[step]) == 1
 
   item = order[step]
-  permutation_count_of(now, range_list(0, size), item)
   prove range_list(0, size).count_of(item) <= 1
   prove range_list(0, size)[item] == item
-  prove now.count_of(item) == 1
-  prove every at in 0..step { now[at] == order[at] and order[at] != item }
-  prove now[..step].count_of(item) == 0
+  permutation_count_of(now, range_list(0, size), item)  // So it's there just once.
+  prove now[..step].count_of(item) == 0  // And it isn't among those that are settled.
 }
