@@ -110,6 +110,9 @@ on one, it has to make the same calls, and add the same bits at the same points.
 - **A supply keeps the bits that it has used,** which is about 35 MB for a million shuffles of 52
   cards. To free them, replace it now and then: `bits = Bits.from_bools(bits.into_unused())`. The
   new supply counts `used()` from 0, and knows nothing of a draw that ran out, so finish that first.
+- **A pool's time and memory don't depend on its size,** but it grows as its positions are moved,
+  and putting them back doesn't shrink it. A million single draws from the largest pool take about
+  half a second and 130 MB.
 
 ## How each draw is made
 This is enough to repeat a draw in another language, and it won't change. Positions count from 0.
@@ -135,6 +138,14 @@ laws about those rules. core/series.stet extends them to a series of calls.
 - **Every draw is exactly fair.** Among all the strings of bits of any one length, each permitted
   integer, order, derangement or subset comes from as many as any other. So a short supply is as
   fair as a long one. For an integer, that's its full share of the strings, rounded down.
+- **So is every draw from a pool.** Whatever was drawn, taken out or put back before, each ordered
+  choice from what's in it comes from as many strings as any other of that count.
+- **A pool repeats no position, and loses none.** A draw gives as many as you asked for, all from
+  the pool and none twice. Just those leave it, and they stay out until you put them back. Taking
+  out and putting back move just the positions that you name, and taking out what a draw gave
+  leaves the same row as that draw did.
+- **Drawing some and then more is the same as drawing them at once.** It gives the same positions,
+  and leaves the same row and the same bits. All of a fresh pool comes out in a shuffle's order.
 - **Fair bytes give fair bits.** Each byte gives its own eight bits, from the highest.
 - **Draws are independent, and stay fair after running out.** Take any series of requests to one
   supply, with bits added between them, and any record of which ran out and how many bits each
@@ -142,31 +153,37 @@ laws about those rules. core/series.stet extends them to a series of calls.
   request that's repeated after running out, and a different one that follows it.
 - **Every permitted outcome can come out,** at every size. Some string gives it as soon as there
   are ⌈log2(n)⌉ bits for each pick below n.
-- **The expected cost is modest.** An integer, a shuffle or a subset takes on average at most
-  ⌈log2(n)⌉ + 1 bits for each pick below n, and a derangement at most three times a shuffle's bound.
+- **The expected cost is modest.** An integer, a shuffle, a subset or a draw from a pool takes on
+  average at most ⌈log2(n)⌉ + 1 bits for each pick below n, and a derangement at most three times a
+  shuffle's bound.
 - **You only get a permitted outcome.** A number is in its range, a shuffle keeps each item once, a
   derangement also moves each one, and a subset has just the size that you asked for, with no
   position twice.
-- **The result and the bits used depend only on the request and the bits read.** The bits that
-  are handed back had no part in any draw, even one that ran out, and `remaining()` counts just
-  those. Adding bits late changes no draw that you repeat.
-- **A request is refused just when it's impossible,** and then the supply is unchanged. A draw that
-  runs out leaves the items alone, and no different request gets its bits.
+- **The result and the bits used depend only on the request, any pool's row and the bits read.** The
+  bits that are handed back had no part in any draw, even one that ran out, and `remaining()` counts
+  just those. Adding bits late changes no draw that you repeat.
+- **A request is refused just when it's impossible,** and then the supply and any pool are
+  unchanged. A draw that runs out leaves the items or the pool alone, and no different request gets
+  its bits.
 - **Every draw ends, and no call panics,** short of running out of memory.
 
 The calls that take items are proved for the item types that this package uses, and never look at
 an item. That your bits are fair and independent is up to you. The laws count strings of each finite
 length, and a cost counts all the bits of a draw that runs out. The law for a series is proved of
-`add_bools`, `between`, `shuffle`, `derange` and `subset_positions`, and `add_bytes`, `below` and
-`subset` are each proved to follow the same rule as their counterpart.
+`add_bools`, `between`, `shuffle`, `derange`, `subset_positions` and `draw` from a fresh pool, and
+`add_bytes`, `below` and `subset` are each proved to follow the same rule as their counterpart. Any
+other pool is proved to draw the same places in its row as a fresh one with as many left, and each
+ordered choice has just one list of places.
 
 These are only tested:
 - **That the rules are the ones in "How each draw is made".** Draws are compared with a plain model
   for hundreds of items, and with recorded draws from a separate program: 52 cards in full, and
-  lists and samples of up to 70,000 by their hashes.
+  lists and samples of up to 70,000, and pools of up to the largest size, by their hashes.
 - **That machines agree.** The recorded draws are made natively, as JavaScript and as Wasm.
 - **The costs given for cards and samples** under "Running out". The proved bounds are higher: 301
   bits to shuffle 52 cards, and 903 to derange them. Time and memory aren't bounded by any proof.
+- **That a pool's size doesn't slow it.** test/largest_pool.sh makes a million single draws,
+  put-backs and take-outs on the largest one. Its memory was only measured by hand.
 - **That a supply can't be copied, rewound, or used after `into_unused`.** The compiler enforces it,
   and test/misuse.sh checks that such programs are refused.
 - **The wording of each failure's message.**
