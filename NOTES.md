@@ -1,7 +1,13 @@
 # Notes
 
 ## Open questions about the spec
-None.
+- **Is the exception in rule 3 acceptable?** The rule used to have none. But a request for bytes that
+  can't meet its limit has to give fewer, and not run out, so it would have given more if later bits
+  had been added sooner. The ticket's case 3 asks for just that, so it's built that way. A replay
+  that has all the bits from the start should ask for as many bytes as it got the first time.
+- **Should a request that gets no bytes give up on a draw that ran out?** One that gets some has to,
+  or a repeat would read the same bits, against rule 6. As built, one that gets none does too, as
+  drawing 0 from a pool does.
 
 ## Rules that must always hold
 1. With fair, independent bits, every permitted outcome is exactly as likely as every other,
@@ -9,18 +15,24 @@ None.
 2. I only get a permitted outcome: a number in my range, all of my items once each, nobody in their
    old position after a derangement, and a subset of just the size that I asked for.
 3. The same bits and requests give me the same results and use as many bits, on any machine. As
-   long as I repeat each draw that runs out, it doesn't matter when I added the bits.
+   long as I repeat each draw that runs out, it doesn't matter when I added the bits, unless a
+   request for bytes fell short of its limit.
 4. If the bits run out I'm told, my items or my pool are as they were, and whatever I draw next is
    still fair.
 5. An impossible request is refused before any bits are used, and a possible one is never refused.
    A refusal changes neither my pool nor my supply.
 6. No bit goes into two results, and the bits that I get back are the ones that no draw has read.
+   That goes for bytes too: a bit that I got in a byte is never drawn or handed back again.
 7. Every ordered choice from what's in a pool is exactly as likely as every other, whatever was
    drawn, taken out or put back before, and also after running out.
 8. A position that has left a pool never comes out again until I put it back, and none is ever lost.
 9. Drawing some from a pool and then more gives the same positions, from as many bits, as drawing
    them all at once, provided I repeat any draw that runs out.
 10. A pool's time and memory don't depend on its size.
+11. The bytes that I ask for keep the bits in the order that draws would have read them.
+12. I never get more bytes than my limit.
+13. A program that never asks for bytes gets the results that it always did, from as many bits.
+14. The time to get bytes depends only on how many I get, and not on how large the supply is.
 
 ## Other rules
 The owner has settled these six:
@@ -37,7 +49,9 @@ And these are as built:
   `subset`. A pool draw is a kind of its own, whose sizes are its count and the number left, so the
   pool may differ too.
 - A possible request that needs no bits, such as drawing 0 from a pool, still gives up on a draw
-  that ran out. Taking out and putting back don't, since they have no supply.
+  that ran out. So does any request for bytes whose limit isn't negative, even if it gets none.
+  Taking out and putting back don't, since they have no supply.
+- Only whole bytes are handed back. Up to seven bits may be left over, and they stay in the supply.
 - After a draw runs out, `used()` counts all the bits, and `remaining()` is 0.
 - A range of one number, a shuffle of fewer than two items, a derangement of none, a subset of all
   the items or none, and the last position in a pool use no bits. Deranging two items does use bits,
