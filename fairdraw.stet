@@ -78,7 +78,7 @@ pub fn Bits.add_bools(edit self, bools: [Bool]) {
   for bit in bools { @tape.push(bit) }
 }
 
-// Returns how many bits the draws have used so far.
+// Returns how many bits have been used so far, by draws or by `take_bytes`.
 pub fn Bits.used(self) -> Size {
   claim result + @remaining() == @tape.bits().size
 
@@ -92,7 +92,18 @@ pub fn Bits.remaining(self) -> Size {
   @tape.size - @tape.position
 }
 
-// Ends the supply, and hands back the bits that no draw has read. They're still fair, so they can
+// Hands back the next bits as at most limit bytes, with the first bit in the highest place. They
+// count as used. If there are too few bits it gives fewer bytes, and up to seven bits stay behind.
+// Like any other request, it gives up on a draw that ran out.
+pub fn Bits.take_bytes(edit self, limit: Int) -> List<u8> fails Problem {
+  if limit < 0 { fail :impossible_size }
+
+  // Otherwise a repeat of a draw that ran out would go back, and read these bits again.
+  @finish()
+  @tape.next_bytes(min(limit, @remaining() / 8))
+}
+
+// Ends the supply, and hands back the bits that haven't been used. They're still fair, so they can
 // be kept for `from_bools`.
 pub fn Bits.into_unused(take self) -> List<Bool> {
   claim result == (old self).tape.bits()[(old self).used()..]

@@ -36,6 +36,11 @@ fn with_bit(byte: u8, place: Place, bit: Bool) -> u8 {
   if bit { byte | mask } else { byte & ~mask }
 }
 
+// The eight bits that begin at a place in one byte, and run on into the next.
+fn straddling(first: u8, second: u8, place: Place) -> u8 {
+  u8.wrap((u16(first) << 8 | u16(second)) >> (8 - place))
+}
+
 pub fn Tape.push(edit self, bit: Bool) {
   claim @bits() == (old self).bits() + [bit] and @position == old @position
 
@@ -66,6 +71,15 @@ pub fn Tape.next(edit self) -> Bool? {
   @get(@position - 1)
 }
 
+// Reads eight bits for each of count bytes.
+pub fn Tape.next_bytes(edit self, count: Size) -> List<u8> {
+  require 8 * count <= @size - @position
+
+  start = @position
+  @position += 8 * count
+  List.filled_by(count, offset => @get_byte(start + 8 * offset))
+}
+
 // Goes back, so that the bits from an earlier position are read again.
 pub fn Tape.rewind(edit self, position: Size) {
   require position <= @position
@@ -86,4 +100,11 @@ fn Tape.get(self, index: Size) -> Bool {
   claim result == @bits()[index]
 
   bit_of(@bytes[index / 8], index % 8)
+}
+
+// The eight bits from an index on, which all lie in one byte if it's a multiple of 8.
+fn Tape.get_byte(self, index: Size) -> u8 {
+  require index + 8 <= @size
+
+  straddling(@bytes[index / 8], @bytes[(index + 7) / 8], index % 8)
 }
