@@ -156,3 +156,27 @@ test "a draw of any kind is fair after one of any kind ran out" {
     draw(edit bits, second)
   })
 }
+
+// A request that gets no byte is left out of the count, like a draw that runs out.
+fn one_byte(edit bits: Bits) -> List<Int> fails Problem {
+  [Int(bits.take_bytes(1).first() else fail Problem.out_of_bits)]
+}
+
+test "a byte is independent of the draws before and after it" {
+  expect_fair(3 * 256 * 3, 14, (edit bits) => {
+    [bits.below(3)] + one_byte(edit bits) + [bits.below(3)]
+  })
+}
+
+test "a byte is fair after a draw ran out, and so is the same request after that" {
+  expect_fair(256 * 3, 14, (edit all) => {
+    supply = replace(edit all, Bits([])).into_unused()
+    var bits = Bits.from_bools(supply.first_items(2))
+    loop {
+      _ = bits.below(3) catch :out_of_bits { break }
+    }
+
+    bits.add_bools(supply[min(2, supply.size)..])
+    one_byte(edit bits) + [bits.below(3)]
+  })
+}

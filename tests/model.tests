@@ -353,3 +353,59 @@ test "a pool that's emptied a few at a time deals a shuffle's order" (seed: u32,
   early.shuffle(edit items)
   expect dealt == items and late.used() == early.used()
 }
+
+fn Model.bytes(edit self, limit: Int) -> List<u8> {
+  var bytes = List<u8>()
+  while bytes.size < limit and @used + 8 <= @digits.size {
+    bytes.push(u8(@digits[@used..@used + 8].parse_digits(2) else panic("they're binary digits")))
+    @used += 8
+  }
+
+  bytes
+}
+
+// The draws are few and often run out, so that bytes often come between one and its repeat.
+test "bytes agree with the model, among draws that keep running out" (seed: u32) {
+  var generator = random.new(seed)
+  limits = [-1, 0, 1, 2, 3, Int.max_value()]
+  requests: List<Request> = [:below(6), :below(256), :shuffle(9)]
+  var bits = Bits([]), model = Model.new([]), ran_out: (Text, Int)? = none
+  for _ in 0..400 {
+    match generator.below(6) {
+      0 => {
+        more = generator.bytes(generator.below(4))
+        bits.add_bytes(more)
+        model.digits.add(Model.new(more).digits)
+      }
+      1 => for _ in 0..generator.below(12) {
+        bit = generator.below(2) == 1
+        bits.add_bools([bit])
+        model.digits.push(if bit { '1' } else { '0' })
+      }
+      2 | 3 => {
+        limit = limits[generator.below(limits.size)]
+        if limit >= 0 {
+          expect bits.take_bytes(limit) == model.bytes(limit)
+          ran_out = none
+        } else {
+          expect bits.take_bytes(limit) fails :impossible_size
+        }
+      }
+      else => {
+        request = requests[generator.below(requests.size)]
+        if ran_out.take() is some((earlier, start)) and earlier == shape(request) {
+          model.used = start
+        }
+
+        start = model.used
+        expected = some(model.answer(request)) catch _ { none }
+        expect (some(answer(edit bits, request)) catch :out_of_bits { none }) == expected
+        if expected is none { ran_out = (shape(request), start) }
+      }
+    }
+
+    expect bits.used() == model.used and bits.remaining() == model.digits.size - model.used
+  }
+
+  expect bits.into_unused() == model.digits.bytes[model.used..].map(digit => digit == '1')
+}
