@@ -1,7 +1,9 @@
 #!/bin/sh
-# The same bits have to give the same draws on any machine, so the recorded draws are also made by
-# the JavaScript and Wasm builds. This runs in the package's folder.
+# The same bits have to give the same draws and bytes on any machine, so the recorded ones are also
+# made by the JavaScript and Wasm builds. This runs in the package's folder.
 set -eu
 
-stet test tests/repeatable.tests --js
-stet test tests/repeatable.tests --wasm
+for tests in tests/repeatable.tests tests/bytes.tests; do
+  stet test "$tests" --js
+  stet test "$tests" --wasm
+done
