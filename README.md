@@ -43,7 +43,8 @@ demo/main.stet is a longer program, which replays its draws if you give it the b
 | `draw(edit pool, count)` | Removes `count` positions from a pool, and returns them in the order drawn. |
 | `add_bytes(bytes)`, `add_bools(bools)` | Adds bits to the end of the supply. |
 | `used()`, `remaining()` | Counts bits. |
-| `into_unused()` | Ends the supply, and hands back the bits that no draw has read. |
+| `take_bytes(limit)` | Hands back the next bits as at most `limit` bytes, and counts them as used. |
+| `into_unused()` | Ends the supply, and hands back the bits that haven't been used. |
 
 An impossible request fails with `:empty_range`, `:single_item` or `:impossible_size`, and uses no
 bits. A draw that fails leaves your items as they were.
@@ -103,6 +104,53 @@ count and the same number left, from any pool, and by no other kind of draw.
 A supply doesn't give back the bits that it has used, so to replay its draws, keep all that you add.
 If you repeated every draw that ran out, the replay can have them all from the start. If you gave up
 on one, it has to make the same calls, and add the same bits at the same points.
+
+## Handing back bytes
+`take_bytes(limit)` gives the bits that come next, eight to a byte, with the first in the highest
+place. They count as used, and the supply stays open. If it can't meet the limit you get fewer
+bytes, or none, and that isn't running out. `Int.max_value()` asks for everything, and a negative
+limit fails with `:impossible_size`. The time depends only on how many bytes you get.
+
+This gives each card table its own share of a file of random bytes, and at the end of the day writes
+back what's unused. Run `stet needs src/main.stet --fix` first, to let your program write the file.
+
+```stet
+import io
+import local/fairdraw { Bits, Pool }
+
+fn deal_a_hand(share: [u8]) -> List<Int> {
+  var bits = Bits(share), deck = Pool(52)
+  bits.draw(edit deck, 5)
+}
+
+fn play(edit bits: Bits) {
+  for number in 1..=3 {
+    share = bits.take_bytes(16)  // A table can replay its hands from this alone.
+    Console.print("Table {number} is dealt {deal_a_hand(share)}")
+  }
+
+  Console.print("The door prize goes to table {bits.between(1, 3)}")
+}
+
+fn main() {
+  var bits = Bits(io.read("random.bin"))
+
+  // The file has to be written even if play fails, or tomorrow would use today's bits again.
+  play(edit bits) catch problem { Console.print("Play stopped early: {problem}") }
+
+  io.save("random.bin", bits.take_bytes(Int.max_value()))
+  Console.print("{bits.remaining()} bits didn't fill a byte, and weren't saved")
+}
+```
+
+- **Up to seven bits stay behind,** since padding them to a byte wouldn't be fair. You can still draw
+  from them, add to them, or get them from `into_unused`.
+- **Asking for bytes gives up on a draw that ran out,** even if you get none, so repeat that first.
+  The bits that it ran out on are never handed back.
+- **A request that fell short would have got more** if later bits had been added sooner. So a replay
+  that has them all from the start should ask for as many bytes as it got.
+- **Until the file is written, it still holds the bits that you've used.** If the program might be
+  killed, take all of the day's bytes and write back the rest before you play.
 
 ## Memory
 - **A subset has no size limit.** `subset_positions(1 << 40, 1 << 40)` needs no bits, and fills

@@ -13,7 +13,7 @@ quietly() {
   "$@" > "$project/log" 2>&1 || { echo "This failed: $*"; cat "$project/log"; exit 1; }
 }
 
-# Prints README.md's first example, or its second.
+# Prints README.md's first example, its second or its third.
 example() {
   awk -v wanted="$1" '/^```$/ { inside = 0 } inside; /^```stet$/ { inside = ++seen == wanted }' \
     "$package/README.md"
@@ -23,11 +23,11 @@ quietly stet new caller tool empty
 cd caller
 quietly stet add "$package" local/fairdraw
 
-# No input and no bits may make an example panic.
-{
-  echo 'must not panic'
-  sed -n '/^```stet$/,/^```$/p' "$package/README.md" | grep -v '^```'
-} > src/main.stet
+# No input and no bits may make an example panic. The third is a program of its own.
+{ echo 'must not panic'; example 1; example 2; } > src/main.stet
+quietly stet prove
+{ echo 'must not panic'; example 3; } > src/main.stet
+quietly stet needs src/main.stet --fix
 quietly stet prove
 
 example 1 > src/main.stet
@@ -51,3 +51,16 @@ STET
 } > src/main.stet
 quietly stet build
 quietly tmp/main
+
+# The third is a day's play. Its tables take 48 bytes, and its prize takes the 10 of 9e, which
+# leaves 011110 00110111 01111001. That's the bytes 78 dd, and six bits more.
+example 3 > src/main.stet
+quietly stet build
+{ head -c 48 /dev/zero; printf '\236\067\171'; } > random.bin
+quietly tmp/main
+printf '\170\335' > expected.bin
+quietly cmp random.bin expected.bin
+
+# The next day there's too little for a hand, and the file mustn't keep the bits that were tried.
+quietly tmp/main
+quietly cmp random.bin /dev/null
