@@ -96,6 +96,19 @@ pub fn Bits.remaining(self) -> Size {
 // count as used. If there are too few bits it gives fewer bytes, and up to seven bits stay behind.
 // Like any other request, it gives up on a draw that ran out.
 pub fn Bits.take_bytes(edit self, limit: Int) -> List<u8> fails Problem {
+  claim if limit < 0 { fails :impossible_size and identical(self, old self) } else { succeeds }
+  claim if succeeds { result.size == min(limit, (old self).remaining() / 8) }
+  claim if succeeds { unpacked(result) + @tape.rest() == (old self).tape.rest() }
+  claim if succeeds {
+    @tape.bits() == (old self).tape.bits() and @used() == (old self).used() + 8 * result.size
+  }
+
+  claim if succeeds {
+    every next: Request { @supply_for(next) == @tape.rest() }
+  }
+
+  claim terminates
+
   if limit < 0 { fail :impossible_size }
 
   // Otherwise a repeat of a draw that ran out would go back, and read these bits again.

@@ -38,6 +38,11 @@ fn with_bit(byte: u8, place: Place, bit: Bool) -> u8 {
 
 // The eight bits that begin at a place in one byte, and run on into the next.
 fn straddling(first: u8, second: u8, place: Place) -> u8 {
+  claim every other in 0..8 {
+    bit_of(result, other)
+      == bit_of(if place + other < 8 { first } else { second }, (place + other) % 8)
+  } by bits
+
   u8.wrap((u16(first) << 8 | u16(second)) >> (8 - place))
 }
 
@@ -74,6 +79,8 @@ pub fn Tape.next(edit self) -> Bool? {
 // Reads eight bits for each of count bytes.
 pub fn Tape.next_bytes(edit self, count: Size) -> List<u8> {
   require 8 * count <= @size - @position
+  claim result.size == count and unpacked(result) == (old self).rest()[..8 * count]
+  claim @bits() == (old self).bits() and @position == old @position + 8 * count
 
   start = @position
   @position += 8 * count
@@ -105,6 +112,7 @@ fn Tape.get(self, index: Size) -> Bool {
 // The eight bits from an index on, which all lie in one byte if it's a multiple of 8.
 fn Tape.get_byte(self, index: Size) -> u8 {
   require index + 8 <= @size
+  claim every place in 0..8 { bit_of(result, place) == @bits()[index + place] }
 
   straddling(@bytes[index / 8], @bytes[(index + 7) / 8], index % 8)
 }
