@@ -34,6 +34,10 @@ Problem is Shown {
 // the result that it would have given if they'd all been there from the start.
 pub unique type Bits { tape: Tape = Tape.new(), unfinished: Draw? = none }
   claim if @unfinished is some(draw) { draw.start <= @tape.position }
+  // A number below 1 reads no bits, so it has none to go back over.
+  claim if @unfinished is some(draw) and draw.request == :integer(1) {
+    draw.start == @tape.position
+  }
 
 // A request, and the position of the first bit that it read.
 type Draw { request: Request, start: Size }

@@ -7,6 +7,7 @@ import ./core/rules { Count, DerangementSize, Request, drawn }
 import ./core/series { Call, Reply, replies }
 import ./core/tape { unpacked }
 import ./fairdraw { Bits, Pool }
+import ./proofs/bytes { a_byte_is_one_draw }
 import ./proofs/costs { one_try_is_cheap, spent_after }
 import ./proofs/counting { equal_runs_give_equal_odds, odds_after, odds_of_an_integer }
 import ./proofs/dealing {
@@ -211,6 +212,45 @@ pub fn handed_back(take supply: Bits, request: Request, added: [Bool]) -> List<B
   _ = ask(edit supply, request)
   supply.add_bools(added)
   supply.into_unused()
+}
+
+// No bit is lost or given out twice. The bytes, and then the bits that the supply ends with, are
+// just those that it would have ended with before. There are never more bytes than the limit.
+pub fn handed_back_as_bytes(
+  take supply: Bits,
+  take twin: Bits,
+  limit: Int,
+) -> (List<u8>, List<Bool>, List<Bool>) {
+  proved require limit >= 0 and identical(supply, twin)
+  claim succeeds and unpacked(result.0) + result.1 == result.2 and result.0.size <= limit
+
+  bytes = supply.take_bytes(limit)
+  (bytes, supply.into_unused(), twin.into_unused())
+}
+
+// Asking for bytes is the same as drawing a number below 1, which only gives up on any draw that
+// ran out, and then one below 256 for each byte. So the law about a series of draws holds with
+// requests for bytes among them.
+pub fn bytes_are_draws(edit supply: Bits, edit twin: Bits, limit: Int) -> (List<u8>, List<Int>) {
+  proved require limit >= 0 and identical(supply, twin)
+  claim succeeds and result.0.map(byte => Int(byte)) == result.1
+  claim supply.remaining() == twin.remaining() and supply.used() == twin.used()
+  claim every next: Request { supply.supply_for(next) == twin.supply_for(next) }
+
+  bytes = supply.take_bytes(limit)
+  _ = twin.below(1)
+  var numbers = List<Int>()
+  for at in 0..bytes.size {
+    invariant numbers == bytes[..at].map(byte => Int(byte))
+    invariant every next: Request {
+      twin.supply_for(next) == (unpacked(bytes) + supply.supply_for(next))[8 * at..]
+    }
+
+    proof a_byte_is_one_draw(bytes, at, supply.supply_for(:integer(256)))
+    numbers.push(twin.below(256))
+  }
+
+  (bytes, numbers)
 }
 
 // A draw that's repeated after running out uses all of the old bits again, so none is handed back.
