@@ -241,7 +241,6 @@ pub fn bytes_are_draws(edit supply: Bits, edit twin: Bits, limit: Int) -> (List<
   _ = twin.below(1)
   var numbers = List<Int>()
   for at in 0..bytes.size {
-    invariant numbers == bytes[..at].map(byte => Int(byte))
     invariant every next: Request {
       twin.supply_for(next) == (unpacked(bytes) + supply.supply_for(next))[8 * at..]
     }

@@ -11,9 +11,7 @@ pub proof fn a_byte_is_one_draw(bytes: [u8], at: Int, rest: [Bool]) {
     and found.outcome == [Int(bytes[at])]
     and found.rest == bits[8 * at + 8..]
 
-  next = bits[8 * at..]
-  prove next[..8] == unpacked([bytes[at]])
-  a_byte_is_one_pick(bytes[at], next, 0)
+  a_byte_is_one_pick(bytes[at], bits[8 * at..], 0)
 }
 
 // After some places have been read, the pick's value is that many of the byte's highest bits.
@@ -25,10 +23,6 @@ proof fn a_byte_is_one_pick(byte: u8, bits: [Bool], read: Int) {
   decreases 8 - read
 
   if read == 8 { return }
-  prove Int(byte) >> (7 - read)
-      == 2 * (Int(byte) >> (8 - read)) + if bits[read] { 1 } else { 0 } by {
-    cases read
-  }
-
+  prove Int(byte) >> (7 - read) == 2 * (Int(byte) >> (8 - read)) + if bits[read] { 1 } else { 0 }
   a_byte_is_one_pick(byte, bits, read + 1)
 }
