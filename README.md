@@ -112,7 +112,7 @@ bytes, or none, and that isn't running out. `Int.max_value()` asks for everythin
 limit fails with `:impossible_size`. The time depends only on how many bytes you get.
 
 This gives each card table its own share of a file of random bytes, and at the end of the day writes
-back what's unused. Run `stet needs src/main.stet --fix` first, to let your program write the file.
+back what's unused. Run `stet needs src/main.stet --fix` first, so that it may write the file.
 
 ```stet
 import io
@@ -199,6 +199,11 @@ laws about those rules. core/series.stet extends them to a series of calls.
   supply, with bits added between them, and any record of which ran out and how many bits each
   left. Every way to fill in the outcomes comes from as many strings as any other. That covers a
   request that's repeated after running out, and a different one that follows it.
+- **Bytes are the next unused bits, in order.** You get as many whole bytes as there are, and never
+  more than your limit. Just their bits count as used, and no later call gets them, even the request
+  that last ran out. The bytes and the bits that stay are together all that was unused.
+- **Bytes are what draws would have read.** Asking for them gives the same numbers, and leaves the
+  same bits, as `below(1)` and then `below(256)` for each. So they can be part of the series above.
 - **Every permitted outcome can come out,** at every size. Some string gives it as soon as there
   are ⌈log2(n)⌉ bits for each pick below n.
 - **The expected cost is modest.** An integer, a shuffle, a subset or a draw from a pool takes on
@@ -207,9 +212,10 @@ laws about those rules. core/series.stet extends them to a series of calls.
 - **You only get a permitted outcome.** A number is in its range, a shuffle keeps each item once, a
   derangement also moves each one, and a subset has just the size that you asked for, with no
   position twice.
-- **The result and the bits used depend only on the request, any pool's row and the bits read.** The
-  bits that are handed back had no part in any draw, even one that ran out, and `remaining()` counts
-  just those. Adding bits late changes no draw that you repeat.
+- **A draw's result and the bits that it uses depend only on the request, any pool's row and the
+  bits read.** The bits that are handed back had no part in any draw, even one that ran out, and
+  `remaining()` counts just those that `into_unused` would give. Adding bits late changes no draw
+  that you repeat.
 - **A request is refused just when it's impossible,** and then the supply and any pool are
   unchanged. A draw that runs out leaves the items or the pool alone, and no different request gets
   its bits.
@@ -227,11 +233,13 @@ These are only tested:
 - **That the rules are the ones in "How each draw is made".** Draws are compared with a plain model
   for hundreds of items, and with recorded draws from a separate program: 52 cards in full, and
   lists and samples of up to 70,000, and pools of up to the largest size, by their hashes.
-- **That machines agree.** The recorded draws are made natively, as JavaScript and as Wasm.
+- **That machines agree.** The recorded draws and bytes are made natively, as JavaScript and as Wasm.
 - **The costs given for cards and samples** under "Running out". The proved bounds are higher: 301
   bits to shuffle 52 cards, and 903 to derange them. Time and memory aren't bounded by any proof.
 - **That a pool's size doesn't slow it.** test/largest_pool.sh makes a million single draws,
   put-backs and take-outs on the largest one. Its memory was only measured by hand.
+- **That a supply's size doesn't slow `take_bytes`.** test/large_supply.sh makes a million requests
+  to a supply of ten million bytes, and then takes the rest at once.
 - **That a supply can't be copied, rewound, or used after `into_unused`.** The compiler enforces it,
   and test/misuse.sh checks that such programs are refused.
 - **The wording of each failure's message.**
