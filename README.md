@@ -182,52 +182,63 @@ This is enough to repeat a draw in another language, and it won't change. Positi
 
 ## What's proved
 fairdraw.stet proves that every call follows the rules in core/rules.stet, and proved.stet has the
-laws about those rules. core/series.stet extends them to a series of calls.
-- **Every draw is exactly fair.** Among all the strings of bits of any one length, each permitted
-  integer, order, derangement or subset comes from as many as any other. So a short supply is as
-  fair as a long one. For an integer, that's its full share of the strings, rounded down.
-- **So is every draw from a pool.** Whatever was drawn, taken out or put back before, each ordered
-  choice from what's in it comes from as many strings as any other of that count.
-- **A pool repeats no position, and loses none.** A draw gives as many as you asked for, all from
-  the pool and none twice. Just those leave it, and they stay out until you put them back. Taking
-  out and putting back move just the positions that you name, and taking out what a draw gave
-  leaves the same row as that draw did.
-- **Drawing some and then more is the same as drawing them at once.** It gives the same positions,
-  and leaves the same row and the same bits. All of a fresh pool comes out in a shuffle's order.
+laws about those rules. "Equally likely" means that, among all the strings of bits of any one length,
+each outcome comes from as many as any other. So a short supply is as fair as a long one.
+
+Fairness:
+- **Every permitted outcome is equally likely,** for integers, shuffles, derangements and subsets.
+  So is every ordered choice from a pool, whatever was drawn, taken out or put back before.
+- **Every permitted outcome can come out,** at every size, once there are ⌈log2(n)⌉ bits for each
+  pick below n.
+- **Draws are independent, and stay fair after running out.** In any series of requests to one
+  supply, every combination of outcomes is equally likely, even if you know which requests ran out
+  and how many bits each left. You may add bits between them, and repeat a draw or give up on it.
 - **Fair bytes give fair bits.** Each byte gives its own eight bits, from the highest.
-- **Draws are independent, and stay fair after running out.** Take any series of requests to one
-  supply, with bits added between them, and any record of which ran out and how many bits each
-  left. Every way to fill in the outcomes comes from as many strings as any other. That covers a
-  request that's repeated after running out, and a different one that follows it.
-- **Bytes are the next unused bits, in order.** You get as many whole bytes as there are, and never
-  more than your limit. Just their bits count as used, and no later call gets them, even the request
-  that last ran out. The bytes and the bits that stay are together all that was unused.
-- **Bytes are what draws would have read.** Asking for them gives the same numbers, and leaves the
-  same bits, as `below(1)` and then `below(256)` for each. So they can be part of the series above.
-- **Every permitted outcome can come out,** at every size. Some string gives it as soon as there
-  are ⌈log2(n)⌉ bits for each pick below n.
-- **The expected cost is modest.** An integer, a shuffle, a subset or a draw from a pool takes on
-  average at most ⌈log2(n)⌉ + 1 bits for each pick below n, and a derangement at most three times a
-  shuffle's bound.
+
+Results:
 - **You only get a permitted outcome.** A number is in its range, a shuffle keeps each item once, a
   derangement also moves each one, and a subset has just the size that you asked for, with no
   position twice.
-- **A draw's result and the bits that it uses depend only on the request, any pool's row and the
-  bits read.** The bits that are handed back had no part in any draw, even one that ran out, and
-  `remaining()` counts just those that `into_unused` would give. Adding bits late changes no draw
-  that you repeat.
+- **A pool repeats no position, and loses none.** A draw gives as many as you asked for, all from
+  the pool and none twice. Just those leave it, and they stay out until you put them back. Taking
+  out removes just the positions that you name, and putting back returns just those. Taking out what
+  a draw gave leaves the pool as that draw did.
+- **Drawing some and then more is the same as drawing them at once,** if there are enough bits. You
+  get the same positions, and the same pool and bits are left. All of a fresh pool comes out in a
+  shuffle's order.
+- **A draw depends only on the request, the bits that it reads, and any pool's row.** If it runs out
+  and you repeat it with more bits, you get what the first try would have given with those bits.
 - **A request is refused just when it's impossible,** and then the supply and any pool are
-  unchanged. A draw that runs out leaves the items or the pool alone, and no different request gets
-  its bits.
+  unchanged. A draw that runs out leaves the items or the pool alone, and only a repeat gets its bits.
+
+Bits that are handed back:
+- **They had no part in any draw,** even one that ran out. `remaining()` counts just those that
+  `into_unused` would give.
+- **`take_bytes` gives the next unused bits, in order.** You get all the whole bytes that there are,
+  up to your limit. Just their bits count as used, and no later call gets them.
+- **Those bytes are what draws would have read.** Each is what `below(256)` would have given, after
+  giving up on any draw that ran out. So they're fair, and independent of your draws.
+
+Cost:
+- **The expected cost is modest.** An integer, a shuffle, a subset or a draw from a pool takes on
+  average at most ⌈log2(n)⌉ + 1 bits for each pick below n, and a derangement at most three times a
+  shuffle's bound. That counts the bits of draws that run out.
 - **Every draw ends, and no call panics,** short of running out of memory.
 
-The calls that take items are proved for the item types that this package uses, and never look at
-an item. That your bits are fair and independent is up to you. The laws count strings of each finite
-length, and a cost counts all the bits of a draw that runs out. The law for a series is proved of
-`add_bools`, `between`, `shuffle`, `derange`, `subset_positions` and `draw` from a fresh pool, and
-`add_bytes`, `below` and `subset` are each proved to follow the same rule as their counterpart. Any
-other pool is proved to draw the same places in its row as a fresh one with as many left, and each
-ordered choice has just one list of places.
+Where the proofs stop:
+- **Your bits have to be fair, independent and not used before.** The laws are about one supply and
+  the pool that you pass. They don't stop two supplies from being given the same bytes, as when two
+  programs read one file at once, or a copy of a pool from dealing the same positions.
+- **It can matter when you add bits.** After you give up on a draw that ran out, or a request for
+  bytes falls short of its limit, later draws are still fair. But they may differ from those that
+  you'd have got with all the bits there from the start.
+- **A repeat has to be of the same kind and sizes,** though its items may differ. So if drawing 5
+  from a pool runs out, drawing 2 and then 3 gives up on it, and may give other positions.
+- **Independence is proved directly for `between`, `shuffle`, `derange`, `subset_positions` and
+  draws from a fresh pool,** with `add_bools` between them. The other ways to draw, add or take bits
+  are each proved to match one of those.
+- **The calls that take items are proved for the item types that this package uses.** They treat
+  every type alike, since they never look at an item.
 
 These are only tested:
 - **That the rules are the ones in "How each draw is made".** Draws are compared with a plain model
