@@ -254,7 +254,7 @@ These are only tested:
 - **That a supply can't be copied, rewound, or used after `into_unused`.** The compiler enforces it,
   and test/misuse.sh checks that such programs are refused.
 - **The wording of each failure's message.**
-- **That the examples on this page work.** test/readme.sh runs them in a project of their own, and
-  has the prover check that they can't panic.
+- **That the examples on this page work.** Scripts in test/ run them in projects of their own, and
+  have the prover check that they can't panic.
 
 To check it all, run `stet prove --thorough` and `stet test --thorough --scripts`.
