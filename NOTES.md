@@ -33,6 +33,8 @@
 12. I never get more bytes than my limit.
 13. A program that never asks for bytes gets the results that it always did, from as many bits.
 14. The time to get bytes depends only on how many I get, and not on how large the supply is.
+15. If I follow the documented examples, no bit goes into two results that anyone sees. That's so
+    even if runs overlap, or one is killed or can't save.
 
 ## Other rules
 The owner has settled these six:

@@ -112,7 +112,9 @@ bytes, or none, and that isn't running out. `Int.max_value()` asks for everythin
 limit fails with `:impossible_size`. The time depends only on how many bytes you get.
 
 This gives each card table its own share of a file of random bytes, and at the end of the day writes
-back what's unused. Run `stet needs src/main.stet --fix` first, so that it may write the file.
+back what's unused. Runs that overlap take turns, so each gets bits of its own. Nothing is shown until
+its bits have left the file, so a run that's killed or can't save does no harm. Run
+`stet needs src/main.stet --fix` first, so that it may write the file.
 
 ```stet
 import io
@@ -123,34 +125,52 @@ fn deal_a_hand(share: [u8]) -> List<Int> {
   bits.draw(edit deck, 5)
 }
 
-fn play(edit bits: Bits) {
+fn play(edit bits: Bits, edit report: List<Text>) {
   for number in 1..=3 {
     share = bits.take_bytes(16)  // A table can replay its hands from this alone.
-    Console.print("Table {number} is dealt {deal_a_hand(share)}")
+    report.push("Table {number} is dealt {deal_a_hand(share)}")
   }
 
-  Console.print("The door prize goes to table {bits.between(1, 3)}")
+  report.push("The door prize goes to table {bits.between(1, 3)}")
 }
 
 fn main() {
-  var bits = Bits(io.read("random.bin"))
+  var report = List<Text>()
 
-  // The file has to be written even if play fails, or tomorrow would use today's bits again.
-  play(edit bits) catch problem { Console.print("Play stopped early: {problem}") }
+  // Other runs wait until this has saved the bytes that the closure returns.
+  io.update("random.bin", contents => {
+    var bits = Bits(contents else fail io.error("random.bin", :missing))
+    report.clear()  // The closure is called again if something else changes the file meanwhile.
 
-  io.save("random.bin", bits.take_bytes(Int.max_value()))
-  Console.print("{bits.remaining()} bits didn't fill a byte, and weren't saved")
+    // The file has to be written even if play fails, or tomorrow would use today's bits again.
+    play(edit bits, edit report) catch problem { report.push("Play stopped early: {problem}") }
+
+    unused = bits.take_bytes(Int.max_value())
+    report.push("{bits.remaining()} bits didn't fill a byte, and weren't saved")
+    unused
+  })
+
+  // Only now is it safe to show anything.
+  for line in report { Console.print(line) }
 }
 ```
 
+If your players have to see results as you go, take the day's bytes out of the file in the closure,
+and play from them afterward.
+
+**It can't guard against old bytes that come back,** and will deal from them again with no warning.
+That happens if the file is restored from a backup or a snapshot, or if there's a second copy of it,
+as on another machine or by a hard link. So never restore or copy the file, and fill a new one with
+fresh bytes. Only programs on the same machine that use `io.update` take turns, so refill it in that
+way too. And anyone who can read the file can work out the hands.
+
+With `take_bytes` in any program:
 - **Up to seven bits stay behind,** since padding them to a byte wouldn't be fair. You can still draw
   from them, add to them, or get them from `into_unused`.
 - **Asking for bytes gives up on a draw that ran out,** even if you get none, so repeat that first.
   The bits that it ran out on are never handed back.
 - **A request that fell short would have got more** if later bits had been added sooner. So a replay
   that has them all from the start should ask for as many bytes as it got.
-- **Until the file is written, it still holds the bits that you've used.** If the program might be
-  killed, take all of the day's bytes and write back the rest before you play.
 
 ## Memory
 - **A subset has no size limit.** `subset_positions(1 << 40, 1 << 40)` needs no bits, and fills
@@ -256,5 +276,8 @@ These are only tested:
 - **The wording of each failure's message.**
 - **That the examples on this page work.** Scripts in test/ run them in projects of their own, and
   have the prover check that they can't panic.
+- **That the day's end never shows results from the same bits twice.** It's run on a simulated machine,
+  with another run, a kill, a power cut or a failing disk at each file operation, and as two real
+  runs at once.
 
 To check it all, run `stet prove --thorough` and `stet test --thorough --scripts`.
