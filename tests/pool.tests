@@ -92,6 +92,22 @@ test "five cards and then two more are the same as seven at once" {
   expect same.draw(edit fresh, 7) == [39, 36, 31, 37, 41, 13, 45] and same.used() == 52
 }
 
+type Table { deck: Pool }
+
+test "a copy that's stored deals the same positions again" {
+  var pool = Pool(5), bits = Bits(card_bytes)
+  var seat = Table { deck: copy pool }
+  expect bits.draw(edit seat.deck, 3) == [4, 0, 2]
+  expect bits.draw(edit pool, 3) == [3, 2, 0] and bits.used() == 18
+}
+
+test "a pool that's stored, and not used again by its old name, deals each position once" {
+  pool = Pool(5)
+  var seat = Table { deck: pool }, bits = Bits(card_bytes)
+  expect bits.draw(edit seat.deck, 3) == [4, 0, 2]
+  expect bits.draw(edit seat.deck, 2) == [3, 1] and bits.used() == 10
+}
+
 test "a pool can be rebuilt from a record of what was drawn" {
   var pool = Pool(52), bits = supply("111111010010100111110000010101")
   pool.take_out([39, 36, 31, 37, 41])

@@ -1,0 +1,37 @@
+#!/bin/sh
+# A pool is copied only when its caller asks, since both would deal the same positions. So a program
+# that stores one, and then uses it by its old name, mustn't compile.
+. test/caller
+
+# Checks a program that runs the first lines, which store `pool`, and then draws from it and from
+# the place that the second argument names.
+check() {
+  cat > src/main.stet <<STET
+import local/fairdraw { Bits, Pool }
+
+type Table { deck: Pool }
+
+fn main() {
+  var bits = Bits([0x9e, 0x37, 0x79, 0xb9, 0x7f, 0x4a, 0x7c, 0x15]), pool = Pool(5)
+  $1
+  Console.print("{bits.draw(edit $2, 3)} {bits.draw(edit pool, 3)} {bits.used()}")
+}
+STET
+  stet check > log 2>&1
+}
+
+complain() {
+  echo "$1"
+  cat src/main.stet log
+  exit 1
+}
+
+# Expects the lines to be refused as they are, and accepted once they say `copy pool`, so that a
+# typo in them can't pass for a refusal.
+needs_copy() {
+  if check "$1" "$2"; then complain "This copied a pool without asking:"; fi
+  check "$(echo "$1" | sed 's/pool/copy pool/')" "$2" || complain "This asks for its copy:"
+}
+
+needs_copy 'var seat = Table { deck: pool }' 'seat.deck'
+needs_copy 'var all: List<Pool> = [pool]' 'all[0]'
