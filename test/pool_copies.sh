@@ -11,6 +11,8 @@ import local/fairdraw { Bits, Pool }
 
 type Table { deck: Pool }
 
+fn Table.new(take deck: Pool) -> Table { Table { deck } }
+
 fn main() {
   var bits = Bits([0x9e, 0x37, 0x79, 0xb9, 0x7f, 0x4a, 0x7c, 0x15]), pool = Pool(5)
   $1
@@ -35,3 +37,13 @@ needs_copy() {
 
 needs_copy 'var seat = Table { deck: pool }' 'seat.deck'
 needs_copy 'var all: List<Pool> = [pool]' 'all[0]'
+needs_copy 'var all = [pool]' 'all[0]'
+needs_copy 'var pair = (pool, 1)' 'pair.0'
+needs_copy 'var other = pool' 'other'
+needs_copy 'var boxed = Box.of(pool)' 'boxed.value'
+needs_copy 'var seat = Table(pool)' 'seat.deck'
+needs_copy 'var seat = Table(Pool(0)); seat.deck = pool' 'seat.deck'
+needs_copy 'var all = List<Pool>(); all.push(pool)' 'all[0]'
+needs_copy 'var all = List.filled_by(2, _ => pool)' 'all[0]'
+needs_copy 'var all = Map<Int, Pool>(); edit kept = all.get_or_insert(1, pool)' 'kept'
+needs_copy 'var maybe = some(pool); edit kept = maybe else return' 'kept'
