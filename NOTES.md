@@ -1,6 +1,11 @@
 # Notes
 
 ## Open questions about the spec
+- **Does a generic call that copies its items count as asking for a copy, under rule 16?** As built it
+  does, so `List.filled(4, pool)` gives four pools that can deal the same cards. Stet can only refuse
+  that for a type that can't be copied at all, and `copy pool` has to keep working.
+- **Is a needless warning a fair price for rule 16?** Stet's way to stop automatic copies also warns
+  of a `lost-edit` wherever a function changes its own pool and then drops it. It stops no build.
 - **Is the exception in rule 3 acceptable?** The rule used to have none. But a request for bytes that
   can't meet its limit has to give fewer, and not run out, so it would have given more if later bits
   had been added sooner. The ticket's case 3 asks for just that, so it's built that way. A replay
@@ -35,6 +40,7 @@
 14. The time to get bytes depends only on how many I get, and not on how large the supply is.
 15. If I follow the documented examples, no bit goes into two results that anyone sees. That's so
     even if runs overlap, or one is killed or can't save.
+16. A pool is copied only when I ask for a copy.
 
 ## Other rules
 The owner has settled these six:
@@ -58,6 +64,6 @@ And these are as built:
 - A range of one number, a shuffle of fewer than two items, a derangement of none, a subset of all
   the items or none, and the last position in a pool use no bits. Deranging two items does use bits,
   and can run out.
-- A supply can't be copied. A pool can, and the copy is a separate pool.
+- A supply can't be copied, even by `copy`.
 - Every list that a pool refuses gives the same failure, which no other call gives. A number that
   was never in the pool hasn't left it, so it can't be put back.

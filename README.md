@@ -20,6 +20,8 @@ fn main() {
   invoices = bits.subset_positions(1_000_000, 3)
 
   var deck = Pool(52)
+
+  // allow(lost-edit): the deck isn't kept after this game.
   deck.take_out([0, 13])  // These two are already on the table.
   hand = bits.draw(edit deck, 5)
   deck.put_back(hand.first_items(2))  // The discards can be drawn again.
@@ -67,6 +69,14 @@ A negative size, or a count below 0 or above the number left, fails with `:impos
 out a number that isn't in the pool, putting back one that hasn't left it, or naming one twice,
 refuses the whole list with `:wrong_position`. A call that fails leaves the pool as it was, even if
 there were bits for part of a draw.
+
+Storing a pool, as in a record or a list, moves it, and a program that then uses its old name doesn't
+compile. Write `copy pool` if you want a separate pool, which can deal the same positions.
+- **Generic calls that copy their items copy pools too,** such as `List.filled`, `filter`, `extend`
+  and `subset`, and so does editing a Frozen that's shared. For a pool at each table, make each one:
+  `List.filled_by(4, _ => Pool(52))`.
+- **`stet check` warns of a `lost-edit`** where a function changes a pool of its own, and doesn't store
+  or return it. If you're done with that pool, allow it, as the examples here do.
 
 To rebuild a pool without the old bits, make a new one of the same size. Then take out what was
 drawn or taken out, and put back what was put back, all in the order that it happened. Another order
@@ -122,7 +132,7 @@ import local/fairdraw { Bits, Pool }
 
 fn deal_a_hand(share: [u8]) -> List<Int> {
   var bits = Bits(share), deck = Pool(52)
-  bits.draw(edit deck, 5)
+  bits.draw(edit deck, 5)  // allow(lost-edit): the deck is only for this hand.
 }
 
 fn play(edit bits: Bits, edit report: List<Text>) {
@@ -273,6 +283,8 @@ These are only tested:
   to a supply of ten million bytes, and then takes the rest at once.
 - **That a supply can't be copied, rewound, or used after `into_unused`.** The compiler enforces it,
   and test/misuse.sh checks that such programs are refused.
+- **That storing a pool doesn't copy it.** The compiler enforces that too, and test/pool_copies.sh
+  checks it.
 - **The wording of each failure's message.**
 - **That the examples on this page work.** Scripts in test/ run them in projects of their own, and
   have the prover check that they can't panic.

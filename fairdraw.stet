@@ -276,6 +276,9 @@ fn Bits.finish(edit self) { @unfinished = none }
 // its time and memory don't depend on its size.
 pub type Pool { row: Row }
 
+// A copy would deal the same positions again, so one is only made where the caller writes `copy`.
+Pool is EditedInPlace
+
 // Makes a pool that holds the positions from 0 to size - 1.
 pub fn Pool.new(size: Int) -> Pool fails Problem {
   claim if size < 0 { fails :impossible_size } else { succeeds }

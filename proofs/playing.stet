@@ -109,6 +109,8 @@ fn draw(edit supply: Bits, request: Request) -> List<i128> {
       supply.subset_positions(population, count).map(position => i128(position))
     :pool(left, count) => {
       var pool = Pool(left)
+
+      // allow(lost-edit): the pool is only for this draw.
       supply.draw(edit pool, count).map(position => i128(position))
     }
   }
