@@ -1,5 +1,6 @@
 // Replays that have all the bits from the start, and do just as README.md says.
 import fairdraw { Bits, Pool }
+import random
 
 type Call = below(Int) | shuffle(Size) | deal(Int) | bytes(Int)
 type Game { bits: Bits, deck: Pool }
@@ -35,4 +36,27 @@ test "a replay gets the same number after a request for bytes fell short" {
   var replay = Game(Bits([0x9e, 0x37, 0x79]))
   expect replay.make(replayed(:bytes(2), [0x9e])) == [0x9e]
   expect replay.make(replayed(:below(256), [55])) == [55] and replay.bits.used() == 16
+}
+
+// Bits arrive a few at a time, so that draws often run out and bytes often fall short.
+test "any game that repeats its draws can be replayed" (seed: u32) {
+  var generator = random.new(seed)
+  var played = Game(Bits([])), added = List<Bool>(), record = List<(Call, List<Int>)>()
+  for _ in 0..100 {
+    size = generator.below(6)
+    choices: List<Call> = [:below(1 + 60 * size), :shuffle(size), :deal(size), :bytes(size)]
+    call = choices[generator.below(choices.size)]
+    loop {
+      more = List.filled_by(generator.below(20), _ => generator.below(2) == 1)
+      played.bits.add_bools(more)
+      added.extend(more)
+      result = played.make(call) catch :out_of_bits { continue }
+      record.push((call, result))
+      break
+    }
+  }
+
+  var replay = Game(Bits.from_bools(added))
+  for (call, result) in record { expect replay.make(replayed(call, result)) == result }
+  expect replay.bits.used() == played.bits.used()
 }
