@@ -6,10 +6,6 @@
   that for a type that can't be copied at all, and `copy pool` has to keep working.
 - **Is a needless warning a fair price for rule 16?** Stet's way to stop automatic copies also warns
   of a `lost-edit` wherever a function changes its own pool and then drops it. It stops no build.
-- **Is the exception in rule 3 acceptable?** The rule used to have none. But a request for bytes that
-  can't meet its limit has to give fewer, and not run out, so it would have given more if later bits
-  had been added sooner. The ticket's case 3 asks for just that, so it's built that way. A replay
-  that has all the bits from the start should ask for as many bytes as it got the first time.
 - **Should a request that gets no bytes give up on a draw that ran out?** One that gets some has to,
   or a repeat would read the same bits, against rule 6. As built, one that gets none does too, as
   drawing 0 from a pool does.
@@ -43,13 +39,15 @@
 16. A pool is copied only when I ask for a copy.
 
 ## Other rules
-The owner has settled these six:
+The owner has settled these seven:
 - The bits of a draw that ran out go only to a repeat.
 - Deranging an empty list succeeds.
 - A repeat begins its work again.
 - Items that can't be copied are drawn by position.
 - A subset has no size limit.
 - A supply keeps its used bits.
+- A request for bytes that fell short would have got more from bits added sooner, so a replay asks
+  for as many as it got.
 
 And these are as built:
 - A request repeats one that ran out if it's the next possible request, and is of the same kind and

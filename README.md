@@ -1,8 +1,8 @@
 # fairdraw
 Turns random bits that you supply into bounded integers, shuffles, derangements, subsets and draws
 from a pool. If the bits are fair and independent, every outcome is exactly equally likely. The same
-bits give the same results on any machine, so a card game can replay a hand, and anyone can check an
-auditor's sample.
+bits and calls give the same results on any machine, so a card game can replay a hand, and anyone can
+check an auditor's sample. "Replaying" gives the conditions.
 
 Add it to a Stet project with `stet add PATH/TO/THIS/FOLDER local/fairdraw`, and then:
 
@@ -10,7 +10,7 @@ Add it to a Stet project with `stet add PATH/TO/THIS/FOLDER local/fairdraw`, and
 import local/fairdraw { Bits, Pool }
 
 fn main() {
-  bytes = Random.bytes(64)  // Keep these if you'll want to replay the draws.
+  bytes = Random.bytes(64)  // A replay needs these, and the rest of what "Replaying" lists.
   var bits = Bits(bytes)
   die = bits.between(1, 6)
 
@@ -88,7 +88,7 @@ n takes under log2(n) + 2 bits, a shuffle of 52 cards about 278, a derangement o
 and a hand of 5 of them about 33. A sample of 25 from a million takes about 506.
 
 A draw that runs out fails with `:out_of_bits`. Add more and repeat it, and you get just what you'd
-have got if all the bits had been there from the start. A repeat begins its work again, so add more
+have got if you'd added them just before the first try. A repeat begins its work again, so add more
 each time, as this does:
 
 ```stet
@@ -111,9 +111,21 @@ to be bits that a draw couldn't finish on, so they're no longer fair. For the sa
 them in a new supply for a different request. A draw from a pool is repeated by one with the same
 count and the same number left, from any pool, and by no other kind of draw.
 
-A supply doesn't give back the bits that it has used, so to replay its draws, keep all that you add.
-If you repeated every draw that ran out, the replay can have them all from the start. If you gave up
-on one, it has to make the same calls, and add the same bits at the same points.
+### Replaying
+A supply doesn't give back the bits that it has used, so keep all that you add, in order. `deal`
+doesn't keep those that it adds.
+
+A replay always gets the same results if it makes the same calls in the same order, on the same items
+and pools, and adds the same bits at the same points. That includes the calls that ran out.
+
+It can instead have all the bits from the start, if all of these hold:
+1. **You repeated every draw that ran out,** until it succeeded. Any other possible request to the
+   supply in between gives up on the draw, even one for no bytes, and so does replacing the supply.
+2. **The replay leaves out the tries that ran out,** and makes just the one that succeeded.
+3. **Each request for bytes asks for as many as it got.** One that fell short of its limit would
+   otherwise get more, and change all that follows.
+4. **All else is the same:** the calls and their order, the items and their order, and each pool's
+   size and history. `remaining()` will be larger, so don't let it choose the calls.
 
 ## Handing back bytes
 `take_bytes(limit)` gives the bits that come next, eight to a byte, with the first in the highest
@@ -137,7 +149,7 @@ fn deal_a_hand(share: [u8]) -> List<Int> {
 
 fn play(edit bits: Bits, edit report: List<Text>) {
   for number in 1..=3 {
-    share = bits.take_bytes(16)  // A table can replay its hands from this alone.
+    share = bits.take_bytes(16)  // A table can replay its hand by deal_a_hand(share).
     report.push("Table {number} is dealt {deal_a_hand(share)}")
   }
 
@@ -179,8 +191,8 @@ With `take_bytes` in any program:
   from them, add to them, or get them from `into_unused`.
 - **Asking for bytes gives up on a draw that ran out,** even if you get none, so repeat that first.
   The bits that it ran out on are never handed back.
-- **A request that fell short would have got more** if later bits had been added sooner. So a replay
-  that has them all from the start should ask for as many bytes as it got.
+- **A request that fell short would have got more** if later bits had been added sooner. That's one of
+  the things that a replay has to allow for, under "Replaying".
 
 ## Memory
 - **A subset has no size limit.** `subset_positions(1 << 40, 1 << 40)` needs no bits, and fills
@@ -274,6 +286,7 @@ These are only tested:
 - **That the rules are the ones in "How each draw is made".** Draws are compared with a plain model
   for hundreds of items, and with recorded draws from a separate program: 52 cards in full, and
   lists and samples of up to 70,000, and pools of up to the largest size, by their hashes.
+- **That the conditions under "Replaying" are enough.** Generated games are replayed in that way.
 - **That machines agree.** The recorded draws and bytes are made natively, as JavaScript and as Wasm.
 - **The costs given for cards and samples** under "Running out". The proved bounds are higher: 301
   bits to shuffle 52 cards, and 903 to derange them. Time and memory aren't bounded by any proof.

@@ -28,10 +28,15 @@ Problem is Shown {
 }
 
 // A supply of random bits, which draws use up from the front. It can't be copied, since a copy
-// would put the same bits into two draws. To replay some draws, make another from the same bits.
+// would put the same bits into two draws.
 //
 // A draw that fails with :out_of_bits has used all the bits. Add more and repeat it, and it gives
-// the result that it would have given if they'd all been there from the start.
+// the result that it would have given if they'd been added just before the first try.
+//
+// To replay some draws, make the same calls on another supply, with the same items and pools, and
+// add the same bits at the same points. It can have them all from the start only if every draw that
+// ran out was repeated until it succeeded. Then leave out the tries that ran out, and have each
+// `take_bytes` ask for as many bytes as it got.
 pub unique type Bits { tape: Tape = Tape.new(), unfinished: Draw? = none }
   claim if @unfinished is some(draw) { draw.start <= @tape.position }
   // A number below 1 reads no bits, so it has none to go back over.

@@ -25,7 +25,9 @@ fn Game.make(edit self, call: Call) -> List<Int> {
 }
 
 // What README.md tells a replay to ask for, in place of a call that gave this result.
-fn replayed(call: Call, _result: [Int]) -> Call { call }
+fn replayed(call: Call, result: [Int]) -> Call {
+  if call is :bytes(_) { :bytes(result.size) } else { call }
+}
 
 test "a replay gets the same number after a request for bytes fell short" {
   var played = Game(Bits([0x9e]))
