@@ -42,3 +42,47 @@ STET
 } > src/main.stet
 quietly stet build
 quietly tmp/main
+
+# A clock is too rough for most sizes, so here `deal` gets a supply that counts its work.
+{
+  echo 'import local/fairdraw'
+  example 2
+  cat <<'STET'
+// `read` counts a bit again each time that a repeat reads it. `start` is where the last shuffle ended.
+type Bits { real: fairdraw.Bits = fairdraw.Bits([]), start: Int = 0, read: Int = 0 }
+
+fn Bits.add_bytes(edit self, bytes: [u8]) { @real.add_bytes(bytes) }
+
+fn Bits.shuffle(edit self, edit deck: [Text]) {
+  @real.shuffle(edit deck) catch problem {
+    @read += @real.used() - @start
+    fail problem
+  }
+
+  @read += @real.used() - @start
+  @start = @real.used()
+}
+
+fn main() {
+  // The supply begins with anything from no bits to nearly enough.
+  for cards in [2, 3, 10, 52, 312, 5000, 70_000, 1_000_000, 4_000_000] {
+    for bytes_per_card in 0..=2 {
+      var bits = Bits {}, deck = List.filled(cards, copy "")
+      for _ in 0..bytes_per_card * cards / 100 { bits.add_bytes(Random.bytes(100)) }
+      deal(edit bits, edit deck)
+      Log.line("{cards} cards read {bits.read} bits, to use {bits.real.used()}")
+      if bits.read > 3 * bits.real.used() { panic("that's more than three shuffles' work") }
+      if bits.real.remaining() > 512 + 32 * cards { panic("it added far more than it needed") }
+    }
+  }
+
+  // Adding 64 bytes at a time reads 27% more bits than it uses, so a long game mustn't do worse.
+  var game = Bits {}, cards = List.filled(52, copy "")
+  for _ in 0..100_000 { deal(edit game, edit cards) }
+  Log.line("a long game read {game.read} bits, to use {game.real.used()}")
+  if 100 * game.read > 128 * game.real.used() { panic("it repeated too many shuffles") }
+}
+STET
+} > src/main.stet
+quietly stet build
+quietly tmp/main
