@@ -88,16 +88,20 @@ n takes under log2(n) + 2 bits, a shuffle of 52 cards about 278, a derangement o
 and a hand of 5 of them about 33. A sample of 25 from a million takes about 506.
 
 A draw that runs out fails with `:out_of_bits`. Add more and repeat it, and you get just what you'd
-have got if you'd added them just before the first try. A repeat begins its work again, so add more
-each time, as this does:
+have got if you'd added them just before the first try. A repeat begins its work again, so add
+enough for the whole draw each time, as this does:
 
 ```stet
 fn deal(edit bits: Bits, edit deck: [Text]) {
-  var portion = 64
   loop {
     bits.shuffle(edit deck) catch :out_of_bits {
-      bits.add_bytes(Random.bytes(portion))
-      portion = min(2 * portion, 1 << 20)  // Random.bytes gives at most 1 MiB at a time.
+      var wanted = max(64, 4 * deck.size)  // Four bytes a card are nearly always enough.
+      while wanted > 0 {
+        portion = min(wanted, 1 << 20)  // Random.bytes gives at most 1 MiB at a time.
+        bits.add_bytes(Random.bytes(portion))
+        wanted -= portion
+      }
+
       continue
     }
 
