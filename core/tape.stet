@@ -46,6 +46,16 @@ fn straddling(first: u8, second: u8, place: Place) -> u8 {
   u8.wrap((u16(first) << 8 | u16(second)) >> (8 - place))
 }
 
+// Keeps a byte's bits before a place, and follows them with the first bits of another.
+fn filled_from(byte: u8, place: Place, more: u8) -> u8 {
+  claim every other in 0..8 {
+    bit_of(result, other)
+      == if other < place { bit_of(byte, other) } else { bit_of(more, other - place) }
+  } by bits
+
+  (byte & ~(u8(0xff) >> place)) | (more >> place)
+}
+
 pub fn Tape.push(edit self, bit: Bool) {
   claim @bits() == (old self).bits() + [bit] and @position == old @position
 
@@ -63,7 +73,22 @@ pub fn Tape.push_bytes(edit self, bytes: [u8]) {
     return
   }
 
-  for index in 0..8 * bytes.size { @push(bit_of(bytes[index / 8], index % 8)) }
+  for done, byte in bytes {
+    invariant @size % 8 != 0 and @bits() == (old self).bits() + unpacked(bytes[..done])
+
+    @push_straddling(byte)
+  }
+}
+
+// Fills the last byte, and begins another with the bits that don't fit.
+fn Tape.push_straddling(edit self, byte: u8) {
+  require @size % 8 != 0
+  claim @bits() == (old self).bits() + unpacked([byte]) and @position == old @position
+
+  place = @size % 8
+  @bytes[@size / 8] = filled_from(@bytes[@size / 8], place, byte)
+  @bytes.push(straddling(byte, 0, 8 - place))
+  @size += 8
 }
 
 // Reads a bit, or returns none if there are no more.
