@@ -202,11 +202,17 @@ With `take_bytes` in any program:
 - **A subset has no size limit.** `subset_positions(1 << 40, 1 << 40)` needs no bits, and fills
   memory until the program ends. If `count` comes from outside, check it against a limit of your own.
 - **A supply keeps the bits that it has used,** which is about 35 MB for a million shuffles of 52
-  cards. To free them, replace it now and then: `bits = Bits.from_bools(bits.into_unused())`. The
-  new supply counts `used()` from 0, and knows nothing of a draw that ran out, so finish that first.
+  cards. To free them, replace it now and then, as `free_used` does below. The new supply counts
+  `used()` from 0, and knows nothing of a draw that ran out, so finish that first.
 - **A pool's time and memory don't depend on its size,** but it grows as its positions are moved,
   and putting them back doesn't shrink it. A million single draws from the largest pool take about
   half a second and 130 MB.
+
+```stet
+fn free_used(edit bits: Bits) {
+  bits = Bits.from_bools(replace(edit bits, Bits([])).into_unused())
+}
+```
 
 ## How each draw is made
 This is enough to repeat a draw in another language, and it won't change. Positions count from 0.

@@ -4,7 +4,7 @@
 . test/caller
 
 # The third is a program of its own.
-{ echo 'must not panic'; example 1; example 2; } > src/main.stet
+{ echo 'must not panic'; example 1; example 2; example 4; } > src/main.stet
 quietly stet prove
 { echo 'must not panic'; example 3; } > src/main.stet
 quietly stet needs src/main.stet --fix
