@@ -201,16 +201,21 @@ With `take_bytes` in any program:
 ## Memory
 - **A subset has no size limit.** `subset_positions(1 << 40, 1 << 40)` needs no bits, and fills
   memory until the program ends. If `count` comes from outside, check it against a limit of your own.
-- **A supply keeps the bits that it has used,** which is about 35 MB for a million shuffles of 52
-  cards. To free them, replace it now and then, as `free_used` does below. The new supply counts
-  `used()` from 0, and knows nothing of a draw that ran out, so finish that first.
 - **A pool's time and memory don't depend on its size,** but it grows as its positions are moved,
   and putting them back doesn't shrink it. A million single draws from the largest pool take about
   half a second and 130 MB.
+- **`into_unused` takes a byte or more for each bit.** If many are left, call `take_bytes` first.
+- **A supply keeps the bits that it has used,** which is about 35 MB for a million shuffles of 52
+  cards. To free them, replace it now and then, as below. That keeps every unused bit in order, and
+  needs room for up to twice their bytes beside the supply. The new supply counts `used()` from 0, and
+  knows nothing of a draw that ran out, so finish that first.
 
 ```stet
 fn free_used(edit bits: Bits) {
-  bits = Bits.from_bools(replace(edit bits, Bits([])).into_unused())
+  bytes = bits.take_bytes(Int.max_value())
+  last_few = replace(edit bits, Bits([])).into_unused()  // These didn't fill a byte.
+  bits.add_bytes(bytes)
+  bits.add_bools(last_few)
 }
 ```
 
@@ -311,6 +316,9 @@ These are only tested:
 - **The wording of each failure's message.**
 - **That the examples on this page work.** Scripts in test/ run them in projects of their own, and
   have the prover check that they can't panic.
+- **That `deal` and `free_used` are cheap.** `deal` is timed on ten million items, and its work is
+  counted at other sizes. `free_used` runs under a limit on memory natively, and on 35 MB as
+  JavaScript and Wasm too.
 - **That the day's end never shows results from the same bits twice.** It's run on a simulated machine,
   with another run, a kill, a power cut or a failing disk at each file operation, and as two real
   runs at once.

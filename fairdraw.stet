@@ -126,7 +126,8 @@ pub fn Bits.take_bytes(edit self, limit: Int) -> List<u8> fails Problem {
 }
 
 // Ends the supply, and hands back the bits that haven't been used. They're still fair, so they can
-// be kept for `from_bools`.
+// be kept for `from_bools`. Each takes a byte or more, so if there are many, call `take_bytes`
+// first.
 pub fn Bits.into_unused(take self) -> List<Bool> {
   claim result == (old self).tape.bits()[(old self).used()..]
 
