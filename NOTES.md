@@ -6,9 +6,6 @@
   that for a type that can't be copied at all, and `copy pool` has to keep working.
 - **Is a needless warning a fair price for rule 16?** Stet's way to stop automatic copies also warns
   of a `lost-edit` wherever a function changes its own pool and then drops it. It stops no build.
-- **Should a request that gets no bytes give up on a draw that ran out?** One that gets some has to,
-  or a repeat would read the same bits, against rule 6. As built, one that gets none does too, as
-  drawing 0 from a pool does.
 
 ## Rules that must always hold
 1. With fair, independent bits, every permitted outcome is exactly as likely as every other,
@@ -39,7 +36,7 @@
 16. A pool is copied only when I ask for a copy.
 
 ## Other rules
-The owner has settled these seven:
+The owner has settled these nine:
 - The bits of a draw that ran out go only to a repeat.
 - Deranging an empty list succeeds.
 - A repeat begins its work again.
@@ -48,6 +45,8 @@ The owner has settled these seven:
 - A supply keeps its used bits.
 - A request for bytes that fell short would have got more from bits added sooner, so a replay asks
   for as many as it got.
+- A request for bytes that gets none still gives up on a draw that ran out, unless it's refused.
+- A large pool keeps growing, even if it's always refilled.
 
 And these are as built:
 - A request repeats one that ran out if it's the next possible request, and is of the same kind and
@@ -55,8 +54,7 @@ And these are as built:
   `subset`. A pool draw is a kind of its own, whose sizes are its count and the number left, so the
   pool may differ too.
 - A possible request that needs no bits, such as drawing 0 from a pool, still gives up on a draw
-  that ran out. So does any request for bytes whose limit isn't negative, even if it gets none.
-  Taking out and putting back don't, since they have no supply.
+  that ran out. Taking out and putting back don't, since they have no supply.
 - Only whole bytes are handed back. Up to seven bits may be left over, and they stay in the supply.
 - After a draw runs out, `used()` counts all the bits, and `remaining()` is 0.
 - A range of one number, a shuffle of fewer than two items, a derangement of none, a subset of all

@@ -193,8 +193,8 @@ way too. And anyone who can read the file can work out the hands.
 With `take_bytes` in any program:
 - **Up to seven bits stay behind,** since padding them to a byte wouldn't be fair. You can still draw
   from them, add to them, or get them from `into_unused`.
-- **Asking for bytes gives up on a draw that ran out,** even if you get none, so repeat that first.
-  The bits that it ran out on are never handed back.
+- **Asking for bytes gives up on a draw that ran out,** even if you get none, unless the request is
+  refused. So repeat that first. The bits that it ran out on are never handed back.
 - **A request that fell short would have got more** if later bits had been added sooner. That's one of
   the things that a replay has to allow for, under "Replaying".
 
@@ -204,6 +204,11 @@ With `take_bytes` in any program:
 - **A pool's time and memory don't depend on its size,** but it grows as its positions are moved,
   and putting them back doesn't shrink it. A million single draws from the largest pool take about
   half a second and 130 MB.
+- **So a large pool keeps growing, even if it's always refilled.** If you keep one for long, keep a
+  list of the positions that are out. Now and then, replace the pool with a new one of the same size,
+  and `take_out` that list. It then holds the same positions and is just as fair, and its memory
+  depends only on how many are out. The same bits may draw other positions from it, so a replay has to
+  replace it at the same points, with the list in the same order.
 - **`into_unused` takes a byte or more for each bit.** If many are left, call `take_bytes` first.
 - **A supply keeps the bits that it has used,** which is about 35 MB for a million shuffles of 52
   cards. To free them, replace it now and then, as below. That keeps every unused bit in order, and

@@ -114,6 +114,19 @@ test "a pool can be rebuilt from a record of what was drawn" {
   expect bits.draw(edit pool, 2) == [13, 45] and bits.used() == 18
 }
 
+test "a pool that's replaced, to free its memory, holds the same positions in another order" {
+  var pool = Pool(52), bits = Bits(card_bytes)
+  hand = bits.draw(edit pool, 5)
+  pool.put_back(hand[..3])
+
+  var fresh = Pool(52)
+  fresh.take_out(hand[3..])
+  expect members(fresh) == members(pool)
+
+  var zeros = Bits([0, 0])
+  expect zeros.draw(edit pool, 1) == [31] and zeros.draw(edit fresh, 1) == [2]
+}
+
 // Runs out on the second of two picks from a pool of 4.
 fn after_running_out() -> (Pool, Bits) {
   var pool = Pool(4), bits = supply("0111")
