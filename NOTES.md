@@ -1,9 +1,9 @@
 # Notes
 
 ## Open questions about the spec
-- **Does a generic call that copies its items count as asking for a copy, under rule 16?** As built it
-  does, so `List.filled(4, pool)` gives four pools that can deal the same cards. Stet can only refuse
-  that for a type that can't be copied at all, and `copy pool` has to keep working.
+- **Does a generic call that copies its items count as asking for a copy, under rule 16?** As built
+  it does, so `List.filled(4, pool)` gives four pools that can deal the same cards. Stet can only
+  refuse that for a type that can't be copied at all, and `copy pool` has to keep working.
 - **Is a needless warning a fair price for rule 16?** Stet's way to stop automatic copies also warns
   of a `lost-edit` wherever a function changes its own pool and then drops it. It stops no build.
 

@@ -1,8 +1,8 @@
 # fairdraw
 Turns random bits that you supply into bounded integers, shuffles, derangements, subsets and draws
 from a pool. If the bits are fair and independent, every outcome is exactly equally likely. The same
-bits and calls give the same results on any machine, so a card game can replay a hand, and anyone can
-check an auditor's sample. "Replaying" gives the conditions.
+bits and calls give the same results on any machine, so a card game can replay a hand, and anyone
+can check an auditor's sample. "Replaying" gives the conditions.
 
 Add it to a Stet project with `stet add PATH/TO/THIS/FOLDER local/fairdraw`, and then:
 
@@ -70,13 +70,13 @@ out a number that isn't in the pool, putting back one that hasn't left it, or na
 refuses the whole list with `:wrong_position`. A call that fails leaves the pool as it was, even if
 there were bits for part of a draw.
 
-Storing a pool, as in a record or a list, moves it, and a program that then uses its old name doesn't
-compile. Write `copy pool` if you want a separate pool, which can deal the same positions.
+Storing a pool, as in a record or a list, moves it, and a program that then uses its old name
+doesn't compile. Write `copy pool` if you want a separate pool, which can deal the same positions.
 - **Generic calls that copy their items copy pools too,** such as `List.filled`, `filter`, `extend`
   and `subset`, and so does editing a Frozen that's shared. For a pool at each table, make each one:
   `List.filled_by(4, _ => Pool(52))`.
-- **`stet check` warns of a `lost-edit`** where a function changes a pool of its own, and doesn't store
-  or return it. If you're done with that pool, allow it, as the examples here do.
+- **`stet check` warns of a `lost-edit`** where a function changes a pool of its own, and doesn't
+  store or return it. If you're done with that pool, allow it, as the examples here do.
 
 To rebuild a pool without the old bits, make a new one of the same size. Then take out what was
 drawn or taken out, and put back what was put back, all in the order that it happened. Another order
@@ -119,8 +119,8 @@ count and the same number left, from any pool, and by no other kind of draw.
 A supply doesn't give back the bits that it has used, so keep all that you add, in order. `deal`
 doesn't keep those that it adds.
 
-A replay always gets the same results if it makes the same calls in the same order, on the same items
-and pools, and adds the same bits at the same points. That includes the calls that ran out.
+A replay always gets the same results if it makes the same calls in the same order, on the same
+items and pools, and adds the same bits at the same points. That includes the calls that ran out.
 
 It can instead have all the bits from the start, if all of these hold:
 1. **You repeated every draw that ran out,** until it succeeded. Any other possible request to the
@@ -138,8 +138,8 @@ bytes, or none, and that isn't running out. `Int.max_value()` asks for everythin
 limit fails with `:impossible_size`. The time depends only on how many bytes you get.
 
 This gives each card table its own share of a file of random bytes, and at the end of the day writes
-back what's unused. Runs that overlap take turns, so each gets bits of its own. Nothing is shown until
-its bits have left the file, so a run that's killed or can't save does no harm. Run
+back what's unused. Runs that overlap take turns, so each gets bits of its own. Nothing is shown
+until its bits have left the file, so a run that's killed or can't save does no harm. Run
 `stet needs src/main.stet --fix` first, so that it may write the file.
 
 ```stet
@@ -195,8 +195,8 @@ With `take_bytes` in any program:
   from them, add to them, or get them from `into_unused`.
 - **Asking for bytes gives up on a draw that ran out,** even if you get none, unless the request is
   refused. So repeat that first. The bits that it ran out on are never handed back.
-- **A request that fell short would have got more** if later bits had been added sooner. That's one of
-  the things that a replay has to allow for, under "Replaying".
+- **A request that fell short would have got more** if later bits had been added sooner. That's one
+  of the things that a replay has to allow for, under "Replaying".
 
 ## Memory
 - **A subset has no size limit.** `subset_positions(1 << 40, 1 << 40)` needs no bits, and fills
@@ -205,15 +205,15 @@ With `take_bytes` in any program:
   and putting them back doesn't shrink it. A million single draws from the largest pool take about
   half a second and 130 MB.
 - **So a large pool keeps growing, even if it's always refilled.** If you keep one for long, keep a
-  list of the positions that are out. Now and then, replace the pool with a new one of the same size,
-  and `take_out` that list. It then holds the same positions and is just as fair, and its memory
-  depends only on how many are out. The same bits may draw other positions from it, so a replay has to
-  replace it at the same points, with the list in the same order.
+  list of the positions that are out. Now and then, replace the pool with a new one of the same
+  size, and `take_out` that list. It then holds the same positions and is just as fair, and its
+  memory depends only on how many are out. The same bits may draw other positions from it, so a
+  replay has to replace it at the same points, with the list in the same order.
 - **`into_unused` takes a byte or more for each bit.** If many are left, call `take_bytes` first.
 - **A supply keeps the bits that it has used,** which is about 35 MB for a million shuffles of 52
   cards. To free them, replace it now and then, as below. That keeps every unused bit in order, and
-  needs room for up to twice their bytes beside the supply. The new supply counts `used()` from 0, and
-  knows nothing of a draw that ran out, so finish that first.
+  needs room for up to twice their bytes beside the supply. The new supply counts `used()` from 0,
+  and knows nothing of a draw that ran out, so finish that first.
 
 ```stet
 fn free_used(edit bits: Bits) {
@@ -324,8 +324,8 @@ These are only tested:
 - **That `deal` and `free_used` are cheap.** `deal` is timed on ten million items, and its work is
   counted at other sizes. `free_used` runs under a limit on memory natively, and on 35 MB as
   JavaScript and Wasm too.
-- **That the day's end never shows results from the same bits twice.** It's run on a simulated machine,
-  with another run, a kill, a power cut or a failing disk at each file operation, and as two real
-  runs at once.
+- **That the day's end never shows results from the same bits twice.** It's run on a simulated
+  machine, with another run, a kill, a power cut or a failing disk at each file operation, and as
+  two real runs at once.
 
 To check it all, run `stet prove --thorough` and `stet test --thorough --scripts`.

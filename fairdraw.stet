@@ -35,8 +35,9 @@ Problem is Shown {
 //
 // To replay some draws, make the same calls on another supply, with the same items and pools, and
 // add the same bits at the same points. It can have them all from the start only if every draw that
-// ran out was repeated until it succeeded. Then leave out the tries that ran out, and have each
-// `take_bytes` ask for as many bytes as it got.
+// ran out was repeated until it succeeded, with no other request between. Then leave out the tries
+// that ran out, have each `take_bytes` ask for as many bytes as it got, and don't let `remaining()`
+// choose the calls.
 pub unique type Bits { tape: Tape = Tape.new(), unfinished: Draw? = none }
   claim if @unfinished is some(draw) { draw.start <= @tape.position }
   // A number below 1 reads no bits, so it has none to go back over.

@@ -48,7 +48,7 @@ quietly tmp/main
   echo 'import local/fairdraw'
   example 2
   cat <<'STET'
-// `read` counts a bit again each time that a repeat reads it. `start` is where the last shuffle ended.
+// `read` counts a bit again whenever a repeat reads it. `start` is where the last shuffle ended.
 type Bits { real: fairdraw.Bits = fairdraw.Bits([]), start: Int = 0, read: Int = 0 }
 
 fn Bits.add_bytes(edit self, bytes: [u8]) { @real.add_bytes(bytes) }
