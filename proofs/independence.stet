@@ -192,10 +192,7 @@ proof fn ends_from_odds(request: Request, length: Int, outcome: [Int]) {
     == odds_after(request, [], length, outcome)
       - if length == 0 { 0 } else { 2 * odds_after(request, [], length - 1, outcome) }
 
-  if length == 0 {
-    rest_only_shrinks(request, [], [])
-    return
-  }
+  if length == 0 { return }
 
   odds_are_a_count(request, length - 1, outcome)
   prove every bits in strings(length) {

@@ -56,6 +56,7 @@ pub fn play(calls: [Call], bits: [Bool]) -> List<Answer?> {
       end
     }
 
+    // This answer is the next reply, and the later ones come from the bits that it left.
     prove replies(calls[at..], added - start, bits[start..])
       == [reply_of(answer)] + replies(calls[at + 1..], end - next, bits[next..])
     answers.push(answer)
