@@ -1,7 +1,4 @@
-// Turns text such as "0110" into bits. Spaces are only for the reader.
-fn bools(digits: Str) -> List<Bool> {
-  digits.bytes.filter(digit => digit != ' ').map(digit => digit == '1')
-}
+import ./tests/helpers { bools, supply_of }
 
 test "a byte is read from its highest bit" {
   bits = Bits([0b1101_0000, 0b0000_0001])
@@ -32,7 +29,7 @@ test "bits come back in the order that they were added" (additions: List<Additio
 
 test "a die roll, worked by hand" {
   // 100 is 4. 110 is 6, which is rejected and leaves 0 of 2, and then 11 makes that 3 of 8.
-  var bits = Bits.from_bools(bools("100 110 11 01"))
+  var bits = supply_of("100 110 11 01")
   expect bits.below(6) == 4 and bits.used() == 3
   expect bits.between(1, 6) == 4 and bits.used() == 8
   expect bits.into_unused() == bools("01")
@@ -65,7 +62,7 @@ test "bits that are always rejected run out, and give no answer" {
 
 test "a shuffle, worked by hand" {
   // 10 is 2 of 4, which swaps a and c. 01 is 1 of 3, which swaps b and a, and 1 swaps b and d.
-  var bits = Bits.from_bools(bools("10 01 1")), letters = ["a", "b", "c", "d"]
+  var bits = supply_of("10 01 1"), letters = ["a", "b", "c", "d"]
   bits.shuffle(edit letters)
   expect letters == ["c", "a", "d", "b"] and bits.used() == 5
 }
@@ -76,7 +73,7 @@ test "shuffling fewer than two items needs no bits" {
 }
 
 test "a shuffle that runs out leaves the items as they were" {
-  var bits = Bits.from_bools(bools("10 01")), items = [1, 2, 3, 4]
+  var bits = supply_of("10 01"), items = [1, 2, 3, 4]
   expect bits.shuffle(edit items) fails :out_of_bits
   expect items == [1, 2, 3, 4]
 }
@@ -92,7 +89,7 @@ test "items needn't be copyable or comparable" {
 test "a derangement, worked by hand" {
   // 10 swaps a and c. Then 0 would leave b in place, so it starts again. 01 swaps a and b, and 1
   // swaps a and c.
-  var bits = Bits.from_bools(bools("10 0 01 1")), letters = ["a", "b", "c"]
+  var bits = supply_of("10 0 01 1"), letters = ["a", "b", "c"]
   bits.derange(edit letters)
   expect letters == ["b", "c", "a"] and bits.used() == 6
 }
@@ -111,7 +108,7 @@ test "deranging a single item is refused, with or without bits" {
 }
 
 test "a derangement that runs out leaves the items as they were" {
-  var bits = Bits.from_bools(bools("10 0 01")), items = [1, 2, 3]
+  var bits = supply_of("10 0 01"), items = [1, 2, 3]
   expect bits.derange(edit items) fails :out_of_bits
   expect items == [1, 2, 3]
 }
@@ -125,7 +122,7 @@ test "bits that are all zeros don't hold up a large derangement" {
 test "a subset, worked by hand" {
   // 01 is 1 of 4. 001 is 1 of 5, which is already taken, so 4 is taken instead.
   letters = ["a", "b", "c", "d", "e"]
-  var pair = Bits.from_bools(bools("01 001")), rest = Bits.from_bools(bools("01 001"))
+  var pair = supply_of("01 001"), rest = supply_of("01 001")
   expect pair.subset(letters, 2) == ["b", "e"] and pair.used() == 5
   expect rest.subset(letters, 3) == ["a", "c", "d"] and rest.used() == 5
 }
@@ -157,7 +154,7 @@ test "a subset that's far too large for its bits just runs out" {
 }
 
 test "a draw that ran out carries on once there are more bits" {
-  var bits = Bits.from_bools(bools("110"))
+  var bits = supply_of("110")
   expect bits.below(6) fails :out_of_bits
   expect bits.below(6) fails :out_of_bits
   expect bits.below(0) fails :empty_range
@@ -167,7 +164,7 @@ test "a draw that ran out carries on once there are more bits" {
 }
 
 test "bits that a draw ran out on go to no other draw, and aren't handed back" {
-  var bits = Bits.from_bools(bools("11"))
+  var bits = supply_of("11")
   expect bits.below(3) fails :out_of_bits
   expect bits.below(2) fails :out_of_bits
   bits.add_bools(bools("01 0"))
@@ -176,17 +173,17 @@ test "bits that a draw ran out on go to no other draw, and aren't handed back" {
 }
 
 test "after giving up on a draw, a replay has to add the bits at the same points" {
-  var played = Bits.from_bools(bools("11"))
+  var played = supply_of("11")
   expect played.below(3) fails :out_of_bits
   played.add_bools(bools("01 1"))
   expect played.below(2) == 0
 
-  var all_at_once = Bits.from_bools(bools("11 01 1"))
+  var all_at_once = supply_of("11 01 1")
   expect all_at_once.below(3) == 1 and all_at_once.below(2) == 1
 }
 
 test "a supply that's replaced, to free its used bits, goes on to the same draws" {
-  var bits = Bits.from_bools(bools("100 110 11 01"))
+  var bits = supply_of("100 110 11 01")
   expect bits.below(6) == 4
   bits = Bits.from_bools(bits.into_unused())
   expect bits.used() == 0 and bits.below(6) == 3 and bits.remaining() == 2

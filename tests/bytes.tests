@@ -1,10 +1,6 @@
 // Handing back unused bits as bytes, in cases that are worked by hand.
 import fairdraw { Bits, Pool }
-
-// Turns text such as "0110" into bits. Spaces are only for the reader.
-fn bools(digits: Str) -> List<Bool> {
-  digits.bytes.filter(digit => digit != ' ').map(digit => digit == '1')
-}
+import ./helpers { bools, supply_of }
 
 test "bytes come back up to the limit, or until there are no more" {
   var bits = Bits([0x9e, 0x37, 0x79, 0xb9])
@@ -22,7 +18,7 @@ test "bytes begin where the last draw stopped, and the next draw begins after th
 }
 
 test "the largest limit asks for everything, and the supply stays open" {
-  var bits = Bits.from_bools(bools("101 00001111 11110000"))
+  var bits = supply_of("101 00001111 11110000")
   expect bits.between(1, 6) == 6
   expect bits.take_bytes(Int.max_value()) == [0x0f, 0xf0]
   expect bits.used() == 19 and bits.remaining() == 0
@@ -38,7 +34,7 @@ test "a limit of 0 gives no bytes, a negative one is refused, and neither uses a
 }
 
 test "it doesn't matter whether the bits were added as bytes or singly" {
-  var bits = Bits.from_bools(bools("101"))
+  var bits = supply_of("101")
   bits.add_bytes([0xff, 0x00])
   bits.add_bools(bools("01101"))
   expect bits.take_bytes(3) == [0xbf, 0xe0, 0x0d] and bits.used() == 24
@@ -55,7 +51,7 @@ test "a table deals from its own share, and the supply from the rest" {
 }
 
 test "bits that don't fill a byte stay in the supply, and aren't padded" {
-  var bits = Bits.from_bools(bools("10011110 1011011"))
+  var bits = supply_of("10011110 1011011")
   expect bits.take_bytes(2) == [0x9e] and bits.remaining() == 7
   expect bits.take_bytes(1).is_empty() and bits.remaining() == 7
   bits.add_bools(bools("1 01"))
@@ -63,7 +59,7 @@ test "bits that don't fill a byte stay in the supply, and aren't padded" {
 }
 
 test "bytes leave out the bits that a draw ran out on, and no later draw reads theirs" {
-  var bits = Bits.from_bools(bools("11"))
+  var bits = supply_of("11")
   expect bits.below(3) fails :out_of_bits
   bits.add_bools(bools("01000000 10"))
   expect bits.take_bytes(1) == [0x40] and bits.used() == 10
@@ -72,7 +68,7 @@ test "bytes leave out the bits that a draw ran out on, and no later draw reads t
 
 test "a request that gets no bytes still gives up on a draw that ran out, unless it's refused" {
   // 110 is rejected, and leaves 0 of 2. A repeat makes that 011, and a new draw reads 111 and 00.
-  var bits = Bits.from_bools(bools("110"))
+  var bits = supply_of("110")
   expect bits.below(6) fails :out_of_bits
   bits.add_bools(bools("11 100"))
   limit = each(-1, 0, 1)

@@ -1,6 +1,7 @@
 // The figures that README.md gives for how many bits a draw takes, and draws of a million items.
 import fairdraw { Bits, Problem }
 import random
+import ./helpers { numbers }
 
 fn plenty(bytes: Size) -> Bits {
   var generator = random.new(1)
@@ -19,14 +20,14 @@ test "a number below n takes under log2(n) + 2 bits" {
 }
 
 test "shuffling 52 cards takes about 278 bits, and deranging them about 510" {
-  var deck = List.filled_by(52, card => card)
+  var deck = numbers(52)
   expect 277.0 < average_bits((edit bits) => bits.shuffle(edit deck)) < 279.0
   expect 490.0 < average_bits((edit bits) => bits.derange(edit deck)) < 530.0
 }
 
 test "drawing 5 of 52 cards takes about 33 bits, and so does drawing all but 5" {
   count = each(5, 47)
-  deck = List.filled_by(52, card => card)
+  deck = numbers(52)
   expect 32.5 < average_bits((edit bits) => { _ = bits.subset(deck, count) }) < 33.5
 }
 
@@ -36,7 +37,7 @@ test "drawing 25 of a million takes about 506 bits" {
 
 test "a million items can be deranged, and half of them drawn" {
   set_time_limit(120s)
-  var bits = plenty(30_000_000), items = List.filled_by(1_000_000, position => position)
+  var bits = plenty(30_000_000), items = numbers(1_000_000)
   bits.derange(edit items)
   for position, item in items { expect item != position }
   expect Set.of(bits.subset(items, 500_001)).size == 500_001

@@ -1,6 +1,7 @@
 // Tries every string of bits of some length, and counts how many give each outcome. The counts
 // have to be exactly equal at every length, so that a short supply is as fair as a long one.
 import fairdraw { Bits, Pool, Problem }
+import ./helpers { deranged, numbers, shuffled }
 
 // Counts the strings of this length that give each outcome, and leaves out those that run out.
 fn tally(length: Size, draw: fn(edit Bits) -> List<Int> fails Problem) -> Map<List<Int>, Int> {
@@ -28,23 +29,16 @@ test "every number below a bound is equally likely" {
   for bound in 1..=33 { expect_fair(bound, 10, (edit bits) => [bits.below(bound)]) }
 }
 
-fn numbers(size: Size) -> List<Int> { List.filled_by(size, position => position) }
-
 test "every order is equally likely" {
   for size, orders in [1, 1, 2, 6, 24, 120, 720] {
-    expect_fair(orders, 13, (edit bits) => {
-      var items = numbers(size)
-      bits.shuffle(edit items)
-      items
-    })
+    expect_fair(orders, 13, (edit bits) => shuffled(edit bits, size))
   }
 }
 
 test "every derangement is equally likely" {
   for (size, derangements) in [(0, 1), (2, 1), (3, 2), (4, 9), (5, 44), (6, 265)] {
     expect_fair(derangements, 14, (edit bits) => {
-      var items = numbers(size)
-      bits.derange(edit items)
+      items = deranged(edit bits, size)
       expect numbers(size).all(position => items[position] != position)
       items
     })
@@ -92,13 +86,13 @@ test "a draw is fair after one that ran out, whether or not it's the same reques
   bound = each(2, 3, 5, 6, 7)
   expect_fair(bound, 11, (edit all) => {
     // It's given six bits, and only gets the rest once it has run out.
-    supply = replace(edit all, Bits([])).into_unused()
-    var bits = Bits.from_bools(supply.first_items(6))
+    string = replace(edit all, Bits([])).into_unused()
+    var bits = Bits.from_bools(string.first_items(6))
     loop {
       _ = bits.below(5) catch :out_of_bits { break }
     }
 
-    bits.add_bools(supply[min(6, supply.size)..])
+    bits.add_bools(string[min(6, string.size)..])
     [bits.below(bound)]
   })
 }
@@ -113,19 +107,16 @@ table Kind    | outcomes: Int {
 }
 
 fn draw(edit bits: Bits, kind: Kind) -> List<Int> fails Problem {
-  var items = numbers(3)
   match kind {
-    :integer => return [bits.below(5)]
-    :shuffle => bits.shuffle(edit items)
-    :derangement => bits.derange(edit items)
-    :subset => return bits.subset(items, 2)
+    :integer => [bits.below(5)]
+    :shuffle => shuffled(edit bits, 3)
+    :derangement => deranged(edit bits, 3)
+    :subset => bits.subset(numbers(3), 2)
     :pool => {
       var pool = Pool(3)
-      return bits.draw(edit pool, 2)
+      bits.draw(edit pool, 2)
     }
   }
-
-  items
 }
 
 test "draws of any two kinds are independent" {
@@ -141,8 +132,8 @@ test "a draw of any kind is fair after one of any kind ran out" {
   second = each(Kind.all)
   early = each(2, 4)
   expect_fair(second.outcomes, 10, (edit all) => {
-    supply = replace(edit all, Bits([])).into_unused()
-    var bits = Bits.from_bools(supply.first_items(early))
+    string = replace(edit all, Bits([])).into_unused()
+    var bits = Bits.from_bools(string.first_items(early))
     has_run_out = {
       _ = draw(edit bits, first)
       false
@@ -152,7 +143,7 @@ test "a draw of any kind is fair after one of any kind ran out" {
 
     // Only the strings on which the first draw ran out are counted.
     if not has_run_out { fail Problem.out_of_bits }
-    bits.add_bools(supply[min(early, supply.size)..])
+    bits.add_bools(string[min(early, string.size)..])
     draw(edit bits, second)
   })
 }
@@ -170,13 +161,13 @@ test "a byte is independent of the draws before and after it" {
 
 test "a byte is fair after a draw ran out, and so is the same request after that" {
   expect_fair(256 * 3, 14, (edit all) => {
-    supply = replace(edit all, Bits([])).into_unused()
-    var bits = Bits.from_bools(supply.first_items(2))
+    string = replace(edit all, Bits([])).into_unused()
+    var bits = Bits.from_bools(string.first_items(2))
     loop {
       _ = bits.below(3) catch :out_of_bits { break }
     }
 
-    bits.add_bools(supply[min(2, supply.size)..])
+    bits.add_bools(string[min(2, string.size)..])
     one_byte(edit bits) + [bits.below(3)]
   })
 }

@@ -1,6 +1,7 @@
 // Compares the package with a slow version that's written from README.md's account of each draw.
 import fairdraw { Bits, Pool }
 import random
+import ./helpers { deranged, numbers, shuffled, some_bools }
 
 type Model { digits: Text, used: Int = 0 }
 type RanOut {}
@@ -70,8 +71,6 @@ fn Model.draw(edit self, edit row: List<Int>, count: Int) -> List<Int> {
   drawn
 }
 
-fn numbers(size: Size) -> List<Int> { List.filled_by(size, position => position) }
-
 type Few = Int where 0 <= it <= 20
 
 type Request =
@@ -114,16 +113,8 @@ fn answer(edit bits: Bits, request: Request) -> List<Int> {
   match request {
     :below(bound) => [bits.below(bound)]
     :between(low, high) => [bits.between(low, high)]
-    :shuffle(size) => {
-      var items = numbers(size)
-      bits.shuffle(edit items)
-      items
-    }
-    :derange(size) => {
-      var items = numbers(size)
-      bits.derange(edit items)
-      items
-    }
+    :shuffle(size) => shuffled(edit bits, size)
+    :derange(size) => deranged(edit bits, size)
     :subset(size, count) => bits.subset(numbers(size), count)
     :positions(size, count) => bits.subset_positions(size, count)
     :pool(size, count) => {
@@ -184,11 +175,8 @@ test "draws of hundreds agree with the model" (seed: u32, size: Hundreds, count:
   var generator = random.new(seed)
   bytes = generator.bytes(20_000)
   var bits = Bits(bytes), model = Model.new(bytes)
-  var shuffled = numbers(size), deranged = numbers(size)
-  bits.shuffle(edit shuffled)
-  expect shuffled == model.shuffle(size)
-  bits.derange(edit deranged)
-  expect deranged == model.derange(size)
+  expect shuffled(edit bits, size) == model.shuffle(size)
+  expect deranged(edit bits, size) == model.derange(size)
   expect bits.subset(numbers(size + count), count) == model.subset(size + count, count)
   expect bits.subset_positions(size * 1_000_000, count) == model.subset(size * 1_000_000, count)
   expect bits.used() == model.used
@@ -237,7 +225,7 @@ test "a supply that keeps running out agrees with the model" (seed: u32) {
   var generator = random.new(seed)
   var bits = Bits([]), model = Model.new([]), ran_out: (Text, Int)? = none
   for _ in 0..200 {
-    more = List.filled_by(generator.below(5), _ => generator.below(2) == 1)
+    more = some_bools(edit generator, 5)
     bits.add_bools(more)
     for bit in more {
       model.digits.push(if bit { '1' } else { '0' })
@@ -307,7 +295,7 @@ test "two pools on a supply that keeps running out agree with the model" (seed: 
         expect pool.put_back(named) fails :wrong_position
       }
       else => {
-        more = List.filled_by(generator.below(5), _ => generator.below(2) == 1)
+        more = some_bools(edit generator, 5)
         bits.add_bools(more)
         for bit in more {
           model.digits.push(if bit { '1' } else { '0' })

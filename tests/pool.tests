@@ -1,12 +1,6 @@
 // Pools, in cases that are worked by hand.
 import fairdraw { Bits, Pool }
-
-// Turns text such as "0110" into bits. Spaces are only for the reader.
-fn bools(digits: Str) -> List<Bool> {
-  digits.bytes.filter(digit => digit != ' ').map(digit => digit == '1')
-}
-
-fn supply(digits: Str) -> Bits { Bits.from_bools(bools(digits)) }
+import ./helpers { bools, numbers, shuffled, supply_of }
 
 // What's in a small pool, in rising order.
 fn members(pool: Pool) -> List<Int> {
@@ -16,7 +10,7 @@ fn members(pool: Pool) -> List<Int> {
 test "a new pool holds the positions below its size" {
   size = each(0, 1, 6)
   pool = Pool(size)
-  expect pool.remaining() == size and members(pool) == List.filled_by(size, position => position)
+  expect pool.remaining() == size and members(pool) == numbers(size)
 }
 
 test "a pool can have the largest size" {
@@ -71,14 +65,13 @@ test "a copy of a pool is a separate pool" {
 }
 
 test "a fresh pool deals the order that a shuffle gives" {
-  var pool = Pool(4), bits = supply("10011")
+  var pool = Pool(4), bits = supply_of("10011")
   expect bits.draw(edit pool, 2) == [2, 0] and bits.used() == 4
   expect bits.draw(edit pool, 2) == [3, 1] and bits.used() == 5 and pool.remaining() == 0
   expect bits.draw(edit pool, 0).is_empty()
 
-  var items = [0, 1, 2, 3], same = supply("10011")
-  same.shuffle(edit items)
-  expect items == [2, 0, 3, 1]
+  var same = supply_of("10011")
+  expect shuffled(edit same, 4) == [2, 0, 3, 1]
 }
 
 const card_bytes: List<u8> = [0x9e, 0x37, 0x79, 0xb9, 0x7f, 0x4a, 0x7c, 0x15]
@@ -109,7 +102,7 @@ test "a pool that's stored, and not used again by its old name, deals each posit
 }
 
 test "a pool can be rebuilt from a record of what was drawn" {
-  var pool = Pool(52), bits = supply("111111010010100111110000010101")
+  var pool = Pool(52), bits = supply_of("111111010010100111110000010101")
   pool.take_out([39, 36, 31, 37, 41])
   expect bits.draw(edit pool, 2) == [13, 45] and bits.used() == 18
 }
@@ -129,7 +122,7 @@ test "a pool that's replaced, to free its memory, holds the same positions in an
 
 // Runs out on the second of two picks from a pool of 4.
 fn after_running_out() -> (Pool, Bits) {
-  var pool = Pool(4), bits = supply("0111")
+  var pool = Pool(4), bits = supply_of("0111")
   expect bits.draw(edit pool, 2) fails :out_of_bits
   expect bits.used() == 4 and pool.remaining() == 4 and pool.has(1)
   (pool, bits)
@@ -177,7 +170,7 @@ test "drawing none gives up on a draw that ran out" {
 }
 
 test "a position that's put back goes to the front of the row" {
-  var pool = Pool(6), bits = supply("01001")
+  var pool = Pool(6), bits = supply_of("01001")
   pool.take_out([4, 1])  // The row is 2, 3, 0, 5.
   expect bits.draw(edit pool, 1) == [3]
   pool.put_back([4, 1])  // The row is 1, 4, 2, 0, 5.
@@ -185,7 +178,7 @@ test "a position that's put back goes to the front of the row" {
 }
 
 test "refusals change neither the pool nor the supply" {
-  var pool = Pool(6), bits = supply("011")
+  var pool = Pool(6), bits = supply_of("011")
   pool.take_out([4])
   for second in [4, 2, 6] { expect pool.take_out([2, second]) fails :wrong_position }
   for second in [2, 4, -1] { expect pool.put_back([4, second]) fails :wrong_position }
@@ -195,7 +188,7 @@ test "refusals change neither the pool nor the supply" {
 }
 
 test "both ends of the largest pool can be drawn" {
-  var pool = Pool(Int.max_value()), bits = supply("{"1".repeat(62)}0 {"1".repeat(61)}01")
+  var pool = Pool(Int.max_value()), bits = supply_of("{"1".repeat(62)}0 {"1".repeat(61)}01")
   expect bits.draw(edit pool, 2) == [9223372036854775806, 0] and bits.used() == 126
   expect pool.remaining() == 9223372036854775805
 }

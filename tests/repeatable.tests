@@ -4,6 +4,7 @@
 import codec
 import fairdraw { Bits, Pool }
 import sha256
+import ./helpers { deranged, shuffled }
 
 const recorded = "6e340b9cffb37a989ca544e6bb780a2c78901d3fb33738768511a30617afa01d"
   + "4bf5122f344554c53bde2ebb8cd2b7e3d1600ad631c385a5d7cce23c77"
@@ -23,22 +24,10 @@ test "recorded bits still give the recorded draws" {
 }
 
 // The bits of SHA-256("LABEL 0"), then those of SHA-256("LABEL 1"), and so on.
-fn supply(label: Str, blocks: Size) -> Bits {
+fn hashed_supply(label: Str, blocks: Size) -> Bits {
   var bits = Bits([])
   for block in 0..blocks { bits.add_bytes(sha256.sha256("{label} {block}")) }
   bits
-}
-
-fn shuffled(edit bits: Bits, size: Size) -> List<Int> {
-  var items = List.filled_by(size, i => i)
-  bits.shuffle(edit items)
-  items
-}
-
-fn deranged(edit bits: Bits, size: Size) -> List<Int> {
-  var items = List.filled_by(size, i => i)
-  bits.derange(edit items)
-  items
 }
 
 // Stands for a list that's too long to write out.
@@ -47,7 +36,7 @@ fn digest(numbers: [Int]) -> Text {
 }
 
 test "52 cards are still shuffled and deranged as recorded" {
-  var bits = supply("deck", 6)
+  var bits = hashed_supply("deck", 6)
   expect shuffled(edit bits, 52) == [
     44, 12, 11, 30, 41, 0, 13, 39, 49, 4, 24, 21, 7, 17, 45, 3, 5, 40, 46, 27, 42, 47, 33, 14, 32,
     25, 36, 1, 15, 38, 48, 22, 34, 51, 9, 8, 43, 18, 28, 29, 31, 35, 50, 37, 26, 10, 2, 16, 23, 19,
@@ -72,7 +61,7 @@ test "52 cards are still shuffled and deranged as recorded" {
 }
 
 test "longer lists are still shuffled and deranged as recorded" {
-  var bits = supply("orders", 10_000)
+  var bits = hashed_supply("orders", 10_000)
   expect digest(shuffled(edit bits, 312)) == "1612f15aba331d88" and bits.used() == 2480
   expect digest(shuffled(edit bits, 1000)) == "86d2f8fb4492db98" and bits.used() == 12_012
   expect digest(shuffled(edit bits, 70_000)) == "fd8f10c6e553fe55" and bits.used() == 1_112_205
@@ -82,7 +71,7 @@ test "longer lists are still shuffled and deranged as recorded" {
 }
 
 test "large samples are still drawn as recorded" {
-  var bits = supply("samples", 6000)
+  var bits = hashed_supply("samples", 6000)
   for (population, count, expected, used) in [
     (1_000_000, 500, "5374e21abc91d79e", 10_138),
     (Int.max_value(), 300, "5a3ca7c77d01bcf1", 29_038),
@@ -97,7 +86,7 @@ test "large samples are still drawn as recorded" {
 
 test "pools still deal as recorded, and so do those that are rebuilt" {
   is_rebuilt = each(false, true)
-  var bits = supply("pools", 500)
+  var bits = hashed_supply("pools", 500)
   for (size, expected, used) in [
     (1000, "f915f2708c841051", 12_608),
     (12_000, "f174019e0bbd20b4", 31_873),

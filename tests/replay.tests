@@ -1,6 +1,7 @@
 // Replays that have all the bits from the start, and do just as README.md says.
 import fairdraw { Bits, Pool }
 import random
+import ./helpers { shuffled, some_bools }
 
 type Call = below(Int) | shuffle(Size) | deal(Int) | bytes(Int)
 type Game { bits: Bits, deck: Pool }
@@ -10,11 +11,7 @@ fn Game.new(take bits: Bits) -> Game { Game { bits, deck: Pool(52) } }
 fn Game.make(edit self, call: Call) -> List<Int> {
   match call {
     :below(bound) => [@bits.below(bound)]
-    :shuffle(size) => {
-      var items = List.filled_by(size, position => position)
-      @bits.shuffle(edit items)
-      items
-    }
+    :shuffle(size) => shuffled(edit @bits, size)
     :deal(count) => {
       hand = @bits.draw(edit @deck, count)
       @deck.put_back(hand)
@@ -49,7 +46,7 @@ test "any game that repeats its draws can be replayed" (seed: u32) {
     choices: List<Call> = [:below(1 + 60 * size), :shuffle(size), :deal(size), :bytes(size)]
     call = choices[generator.below(choices.size)]
     loop {
-      more = List.filled_by(generator.below(20), _ => generator.below(2) == 1)
+      more = some_bools(edit generator, 20)
       played.bits.add_bools(more)
       added.extend(more)
       result = played.make(call) catch :out_of_bits { continue }
