@@ -35,6 +35,13 @@ test "a die roll, worked by hand" {
   expect bits.into_unused() == bools("01")
 }
 
+test "a range can be negative, or cross zero" {
+  var bits = Bits([0x9e, 0x37, 0x79])
+  expect bits.between(-10, -5) == -6 and bits.used() == 3
+  expect bits.between(-3, 3) == 1 and bits.used() == 9
+  expect bits.between(-1000, 1000) == -113 and bits.used() == 20
+}
+
 test "a range of one number needs no bits" {
   var bits = Bits([])
   expect bits.below(1) == 0 and bits.between(-7, -7) == -7
@@ -161,6 +168,40 @@ test "a draw that ran out carries on once there are more bits" {
   bits.add_bools(bools("11 100"))
   expect bits.below(6) == 3 and bits.used() == 5
   expect bits.below(6) == 4 and bits.used() == 8
+}
+
+test "a derangement can be repeated on other items, after a refusal" {
+  var bits = supply_of("01"), letters = ["a", "b", "c"], single = ["a"], others = ["x", "y", "z"]
+  expect bits.derange(edit letters) fails :out_of_bits
+  bits.add_bools(bools("101"))
+  expect bits.derange(edit single) fails :single_item
+  bits.derange(edit others)
+  expect others == ["y", "z", "x"] and bits.used() == 3 and bits.remaining() == 2
+}
+
+test "any range as large repeats a draw, unless a request that needs no bits gave up on it" {
+  var bits = supply_of("110"), single = ["a"]
+  expect bits.below(6) fails :out_of_bits
+  bits.add_bools(bools("11100"))
+  is_repeated = each(true, false)
+  if is_repeated {
+    expect bits.between(11, 16) == 14 and bits.used() == 5
+  } else {
+    bits.shuffle(edit single)
+    expect bits.below(6) == 4 and bits.used() == 8
+  }
+}
+
+test "a subset of items repeats one of positions, but a subset of all the others doesn't" {
+  var bits = supply_of("01")
+  expect bits.subset_positions(5, 2) fails :out_of_bits
+  bits.add_bools(bools("00011"))
+  is_repeated = each(true, false)
+  if is_repeated {
+    expect bits.subset(["a", "b", "c", "d", "e"], 2) == ["a", "b"] and bits.used() == 5
+  } else {
+    expect bits.subset_positions(5, 3) == [1, 2, 4] and bits.used() == 7
+  }
 }
 
 test "bits that a draw ran out on go to no other draw, and aren't handed back" {

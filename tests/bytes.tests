@@ -66,6 +66,14 @@ test "bytes leave out the bits that a draw ran out on, and no later draw reads t
   expect bits.below(3) == 2 and bits.used() == 12
 }
 
+test "bytes begin where a repeat stopped" {
+  var bits = supply_of("111")
+  expect bits.below(1000) fails :out_of_bits
+  bits.add_bytes([0x9e, 0x37])
+  expect bits.below(1000) == 975 and bits.used() == 10
+  expect bits.take_bytes(5) == [0x1b] and bits.into_unused() == bools("1")
+}
+
 test "a request that gets no bytes still gives up on a draw that ran out, unless it's refused" {
   // 110 is rejected, and leaves 0 of 2. A repeat makes that 011, and a new draw reads 111 and 00.
   var bits = supply_of("110")

@@ -147,6 +147,26 @@ test "a subset doesn't repeat a pool's draw" {
   expect bits.subset_positions(4, 2) == [2, 3] and bits.used() == 8
 }
 
+test "all of a fresh pool doesn't repeat a shuffle" {
+  var pool = Pool(4), bits = supply_of("1001")
+  expect shuffled(edit bits, 4) fails :out_of_bits
+  bits.add_bools(bools("10100"))
+  is_repeated = each(true, false)
+  if is_repeated {
+    expect shuffled(edit bits, 4) == [2, 0, 3, 1] and bits.used() == 5
+  } else {
+    expect bits.draw(edit pool, 4) == [2, 3, 0, 1] and bits.used() == 9
+  }
+}
+
+test "a draw is still repeated after taking out and putting back, on the row as it now is" {
+  var (pool, bits) = after_running_out()
+  pool.take_out([3])
+  pool.put_back([3])  // The row is 3, 1, 2, 0.
+  bits.add_bools(bools("10"))
+  expect bits.draw(edit pool, 2) == [1, 0] and bits.used() == 6
+}
+
 test "any pool with as many left can repeat a draw" {
   var (_, bits) = after_running_out()
   var other = Pool(6)
@@ -175,6 +195,14 @@ test "a position that's put back goes to the front of the row" {
   expect bits.draw(edit pool, 1) == [3]
   pool.put_back([4, 1])  // The row is 1, 4, 2, 0, 5.
   expect bits.draw(edit pool, 1) == [4] and bits.used() == 5 and pool.remaining() == 4
+}
+
+test "a pool that's been emptied can be refilled, and drawn from again" {
+  var pool = Pool(3), bits = Bits([0x9e, 0x37])
+  expect bits.draw(edit pool, 3) == [2, 1, 0] and bits.used() == 3
+  expect bits.draw(edit pool, 1) fails :impossible_size
+  pool.put_back([2, 0, 1])
+  expect bits.draw(edit pool, 3) == [1, 0, 2] and bits.used() == 10
 }
 
 test "refusals change neither the pool nor the supply" {
