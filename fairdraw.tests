@@ -35,6 +35,13 @@ test "a die roll, worked by hand" {
   expect bits.into_unused() == bools("01")
 }
 
+test "bits that are handed back give a new supply the draws that would have come next" {
+  var bits = supply_of("100 110 11 01")
+  expect bits.below(6) == 4
+  var next = Bits.from_bools(bits.into_unused())
+  expect next.used() == 0 and next.below(6) == 3 and next.remaining() == 2
+}
+
 test "a range can be negative, or cross zero" {
   var bits = Bits([0x9e, 0x37, 0x79])
   expect bits.between(-10, -5) == -6 and bits.used() == 3
@@ -211,23 +218,6 @@ test "bits that a draw ran out on go to no other draw, and aren't handed back" {
   bits.add_bools(bools("01 0"))
   expect bits.below(3) == 1
   expect bits.into_unused() == bools("0")
-}
-
-test "after giving up on a draw, a replay has to add the bits at the same points" {
-  var played = supply_of("11")
-  expect played.below(3) fails :out_of_bits
-  played.add_bools(bools("01 1"))
-  expect played.below(2) == 0
-
-  var all_at_once = supply_of("11 01 1")
-  expect all_at_once.below(3) == 1 and all_at_once.below(2) == 1
-}
-
-test "a supply that's replaced, to free its used bits, goes on to the same draws" {
-  var bits = supply_of("100 110 11 01")
-  expect bits.below(6) == 4
-  bits = Bits.from_bools(bits.into_unused())
-  expect bits.used() == 0 and bits.below(6) == 3 and bits.remaining() == 2
 }
 
 test "each problem's message says what went wrong" {

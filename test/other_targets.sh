@@ -3,7 +3,7 @@
 # made by the JavaScript and Wasm builds. This runs in the package's folder.
 set -eu
 
-for tests in tests/repeatable.tests tests/bytes.tests; do
+for tests in tests/repeatable.tests tests/bytes.tests tests/replay.tests; do
   stet test "$tests" --js
   stet test "$tests" --wasm
 done

@@ -88,14 +88,3 @@ test "a request that gets no bytes still gives up on a draw that ran out, unless
     expect bits.below(6) == 4 and bits.used() == 8
   }
 }
-
-test "after getting fewer bytes than the limit, a replay asks for as many as it got" {
-  var played = Bits([0x9e])
-  expect played.take_bytes(2) == [0x9e]
-  played.add_bytes([0x37])
-  expect played.below(256) == 0x37
-
-  var same_limit = Bits([0x9e, 0x37]), same_count = Bits([0x9e, 0x37])
-  expect same_limit.take_bytes(2) == [0x9e, 0x37]
-  expect same_count.take_bytes(1) == [0x9e] and same_count.below(256) == 0x37
-}

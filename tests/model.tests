@@ -2,6 +2,7 @@
 import fairdraw { Bits, Pool }
 import random
 import ./helpers { deranged, numbers, shuffled, some_bools }
+import ./requests { Few, Hundreds, Request, answer, is_possible }
 
 type Model { digits: Text, used: Int = 0 }
 type RanOut {}
@@ -71,29 +72,6 @@ fn Model.draw(edit self, edit row: List<Int>, count: Int) -> List<Int> {
   drawn
 }
 
-type Few = Int where 0 <= it <= 20
-
-type Request =
-  | below(Int)
-  | between(Int, Int)
-  | shuffle(Few)
-  | derange(Few)
-  | subset(Few, Few)
-  | positions(Int, Few)
-  | pool(Few, Few)
-
-fn is_possible(request: Request) -> Bool {
-  match request {
-    :below(bound) => bound >= 1
-    :between(low, high) => low <= high
-    :shuffle(_) => true
-    :derange(size) => size != 1
-    :subset(size, count) => count <= size
-    :positions(size, count) => count <= size
-    :pool(size, count) => count <= size
-  }
-}
-
 fn Model.answer(edit self, request: Request) -> List<Int> {
   match request {
     :below(bound) => [Int(@pick(bound))]
@@ -109,27 +87,12 @@ fn Model.answer(edit self, request: Request) -> List<Int> {
   }
 }
 
-fn answer(edit bits: Bits, request: Request) -> List<Int> {
-  match request {
-    :below(bound) => [bits.below(bound)]
-    :between(low, high) => [bits.between(low, high)]
-    :shuffle(size) => shuffled(edit bits, size)
-    :derange(size) => deranged(edit bits, size)
-    :subset(size, count) => bits.subset(numbers(size), count)
-    :positions(size, count) => bits.subset_positions(size, count)
-    :pool(size, count) => {
-      var pool = Pool(size)
-      bits.draw(edit pool, count)
-    }
-  }
-}
-
 // Generated bytes are mostly few and small, so ordinary random ones follow them.
-test "draws agree with the model" (start: List<u8>, seed: u32, more: u8, requests: List<Request>) {
+test "draws agree with the model" (start: List<u8>, seed: u32, more: u8, series: List<Request>) {
   var generator = random.new(seed)
   bytes = start + generator.bytes(more)
   var bits = Bits(bytes), model = Model.new(bytes)
-  for request in requests {
+  for request in series {
     if is_possible(request) {
       expected = model.answer(request) catch _ {
         expect answer(edit bits, request) fails :out_of_bits
@@ -144,32 +107,6 @@ test "draws agree with the model" (start: List<u8>, seed: u32, more: u8, request
     expect bits.used() == model.used
   }
 }
-
-test "bits that arrive late give the same draws" (
-  seed: u32,
-  portion: Few,
-  requests: List<Request>,
-) {
-  var generator = random.new(seed)
-  var late = Bits([])
-  var bytes = List<u8>()
-  var outcomes = List<List<Int>>()
-  possible = requests.filter(request => is_possible(request))
-  while outcomes.size < possible.size {
-    outcomes.push(answer(edit late, possible[outcomes.size]) catch :out_of_bits {
-      more = generator.bytes(portion + 1)
-      late.add_bytes(more)
-      bytes.extend(more)
-      continue
-    })
-  }
-
-  var early = Bits(bytes)
-  expect possible.map(request => answer(edit early, request)) == outcomes
-  expect early.used() == late.used()
-}
-
-type Hundreds = Int where 2 <= it <= 700
 
 test "draws of hundreds agree with the model" (seed: u32, size: Hundreds, count: Hundreds) {
   var generator = random.new(seed)
@@ -320,28 +257,6 @@ test "two pools on a supply that keeps running out agree with the model" (seed: 
   }
 }
 
-test "a pool that's emptied a few at a time deals a shuffle's order" (seed: u32, size: Hundreds) {
-  var generator = random.new(seed)
-  var pool = Pool(size), late = Bits([]), bytes = List<u8>(), dealt = List<Int>()
-  while pool.remaining() > 0 {
-    count = generator.below(min(pool.remaining(), 9) + 1)
-    loop {
-      dealt += late.draw(edit pool, count) catch :out_of_bits {
-        more = generator.bytes(1)
-        late.add_bytes(more)
-        bytes.extend(more)
-        continue
-      }
-
-      break
-    }
-  }
-
-  var early = Bits(bytes), items = numbers(size)
-  early.shuffle(edit items)
-  expect dealt == items and late.used() == early.used()
-}
-
 fn Model.bytes(edit self, limit: Int) -> List<u8> {
   var bytes = List<u8>()
   while bytes.size < limit and @used + 8 <= @digits.size {
@@ -356,7 +271,7 @@ fn Model.bytes(edit self, limit: Int) -> List<u8> {
 test "bytes agree with the model, among draws that keep running out" (seed: u32) {
   var generator = random.new(seed)
   limits = [-1, 0, 1, 2, 3, Int.max_value()]
-  requests: List<Request> = [:below(6), :below(256), :shuffle(9)]
+  choices: List<Request> = [:below(6), :below(256), :shuffle(9)]
   var bits = Bits([]), model = Model.new([]), ran_out: (Text, Int)? = none
   for _ in 0..400 {
     match generator.below(6) {
@@ -380,7 +295,7 @@ test "bytes agree with the model, among draws that keep running out" (seed: u32)
         }
       }
       else => {
-        request = requests[generator.below(requests.size)]
+        request = choices[generator.below(choices.size)]
         if ran_out.take() is some((earlier, start)) and earlier == shape(request) {
           model.used = start
         }

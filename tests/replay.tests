@@ -1,7 +1,8 @@
-// Replays that have all the bits from the start, and do just as README.md says.
+// Replays that have all the bits from the start, and the conditions that README.md gives for them.
 import fairdraw { Bits, Pool }
 import random
-import ./helpers { shuffled, some_bools }
+import ./helpers { bools, numbers, shuffled, some_bools, supply_of }
+import ./requests { Few, Hundreds, Request, answer, is_possible }
 
 type Call = below(Int) | shuffle(Size) | deal(Int) | bytes(Int)
 type Game { bits: Bits, deck: Pool }
@@ -26,15 +27,69 @@ fn replayed(call: Call, result: [Int]) -> Call {
   if call is :bytes(_) { :bytes(result.size) } else { call }
 }
 
-test "a replay gets the same number after a request for bytes fell short" {
-  var played = Game(Bits([0x9e]))
-  expect played.make(:bytes(2)) == [0x9e]
-  played.bits.add_bytes([0x37, 0x79])
-  expect played.make(:below(256)) == [55] and played.bits.used() == 16
+test "after giving up on a draw, a replay has to add the bits at the same points" {
+  var played = supply_of("11")
+  expect played.below(3) fails :out_of_bits
+  played.add_bools(bools("01 1"))
+  expect played.below(2) == 0
 
-  var replay = Game(Bits([0x9e, 0x37, 0x79]))
-  expect replay.make(replayed(:bytes(2), [0x9e])) == [0x9e]
-  expect replay.make(replayed(:below(256), [55])) == [55] and replay.bits.used() == 16
+  var all_at_once = supply_of("11 01 1")
+  expect all_at_once.below(3) == 1 and all_at_once.below(2) == 1
+}
+
+test "after getting fewer bytes than the limit, a replay asks for as many as it got" {
+  later = [u8(0x37), 0x79].first_items(each(1, 2))
+  var played = Bits([0x9e])
+  expect played.take_bytes(2) == [0x9e]
+  played.add_bytes(later)
+  expect played.below(256) == 55 and played.used() == 16
+
+  var same_limit = Bits([0x9e] + later), same_count = Bits([0x9e] + later)
+  expect same_limit.take_bytes(2) == [0x9e, 0x37]
+  expect same_count.take_bytes(1) == [0x9e]
+  expect same_count.below(256) == 55 and same_count.used() == 16
+}
+
+test "bits that arrive late give the same draws" (seed: u32, portion: Few, series: List<Request>) {
+  var generator = random.new(seed)
+  var late = Bits([])
+  var bytes = List<u8>()
+  var outcomes = List<List<Int>>()
+  possible = series.filter(request => is_possible(request))
+  while outcomes.size < possible.size {
+    outcomes.push(answer(edit late, possible[outcomes.size]) catch :out_of_bits {
+      more = generator.bytes(portion + 1)
+      late.add_bytes(more)
+      bytes.extend(more)
+      continue
+    })
+  }
+
+  var early = Bits(bytes)
+  expect possible.map(request => answer(edit early, request)) == outcomes
+  expect early.used() == late.used()
+}
+
+test "a pool that's emptied a few at a time deals a shuffle's order" (seed: u32, size: Hundreds) {
+  var generator = random.new(seed)
+  var pool = Pool(size), late = Bits([]), bytes = List<u8>(), dealt = List<Int>()
+  while pool.remaining() > 0 {
+    count = generator.below(min(pool.remaining(), 9) + 1)
+    loop {
+      dealt += late.draw(edit pool, count) catch :out_of_bits {
+        more = generator.bytes(1)
+        late.add_bytes(more)
+        bytes.extend(more)
+        continue
+      }
+
+      break
+    }
+  }
+
+  var early = Bits(bytes), items = numbers(size)
+  early.shuffle(edit items)
+  expect dealt == items and late.used() == early.used()
 }
 
 // Bits arrive a few at a time, so that draws often run out and bytes often fall short.
