@@ -1,14 +1,10 @@
 #!/bin/sh
 # The time to get bytes shouldn't depend on the supply's size, so a million requests to one of ten
-# million bytes should take seconds at most. The limit here leaves room for a slow machine. This
-# runs in the package's folder.
-set -eu
+# million bytes should take seconds at most. The limit here leaves room for a slow machine.
+. test/caller
 
-mkdir -p tmp
-trap 'rm -f tmp/large_supply.stet tmp/large_supply' EXIT
-
-cat > tmp/large_supply.stet <<'STET'
-import fairdraw { Bits }
+cat > src/main.stet <<'STET'
+import local/fairdraw { Bits }
 
 fn main() {
   var bits = Bits(List.filled(10_000_000, u8(0x9e)))
@@ -28,5 +24,5 @@ fn main() {
 }
 STET
 
-stet build tmp/large_supply.stet --dev -o tmp/large_supply
-timeout 30 tmp/large_supply
+quietly stet build src/main.stet --dev -o main
+quietly timeout 30 ./main

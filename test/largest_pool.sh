@@ -1,13 +1,10 @@
 #!/bin/sh
 # On the largest pool, a million single draws, put-backs or take-outs should take seconds at most.
-# The limit here leaves room for a slow machine. This runs in the package's folder.
-set -eu
+# The limit here leaves room for a slow machine.
+. test/caller
 
-mkdir -p tmp
-trap 'rm -f tmp/largest_pool.stet tmp/largest_pool' EXIT
-
-cat > tmp/largest_pool.stet <<'STET'
-import fairdraw { Bits, Pool }
+cat > src/main.stet <<'STET'
+import local/fairdraw { Bits, Pool }
 import random
 
 const size = Int.max_value()
@@ -34,5 +31,5 @@ fn main() {
 }
 STET
 
-stet build tmp/largest_pool.stet --dev -o tmp/largest_pool
-timeout 30 tmp/largest_pool
+quietly stet build src/main.stet --dev -o main
+quietly timeout 30 ./main

@@ -3,9 +3,9 @@
 # that stores one, and then uses it by its old name, mustn't compile.
 . test/caller
 
-# Checks a program that runs the first lines, which store `pool`, and then draws from it and from
+# Writes a program that runs the first lines, which store `pool`, and then draws from it and from
 # the place that the second argument names.
-check() {
+write_program() {
   cat > src/main.stet <<STET
 import local/fairdraw { Bits, Pool }
 
@@ -19,20 +19,15 @@ fn main() {
   Console.print("{bits.draw(edit $2, 3)} {bits.draw(edit pool, 3)} {bits.used()}")
 }
 STET
-  stet check > log 2>&1
-}
-
-complain() {
-  echo "$1"
-  cat src/main.stet log
-  exit 1
 }
 
 # Expects the lines to be refused as they are, and accepted once they say `copy pool`, so that a
 # typo in them can't pass for a refusal.
 needs_copy() {
-  if check "$1" "$2"; then complain "This copied a pool without asking:"; fi
-  check "$(echo "$1" | sed 's/pool/copy pool/')" "$2" || complain "This asks for its copy:"
+  write_program "$1" "$2"
+  if compiles; then complain "This copied a pool without asking:"; fi
+  write_program "$(echo "$1" | sed 's/pool/copy pool/')" "$2"
+  compiles || complain "This asks for its copy:"
 }
 
 needs_copy 'var seat = Table { deck: pool }' 'seat.deck'
