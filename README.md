@@ -6,7 +6,7 @@ can check an auditor's sample. "Replaying" gives the conditions.
 
 Add it to a Stet project with `stet add PATH/TO/THIS/FOLDER local/fairdraw`, and then:
 
-```stet
+```stet name=first_draws
 import local/fairdraw { Bits, Pool }
 
 fn main() {
@@ -91,7 +91,7 @@ A draw that runs out fails with `:out_of_bits`. Add more and repeat it, and you 
 have got if you'd added them just before the first try. A repeat begins its work again, so add
 enough for the whole draw each time, as this does:
 
-```stet
+```stet name=deal
 fn deal(edit bits: Bits, edit deck: [Text]) {
   loop {
     bits.shuffle(edit deck) catch :out_of_bits {
@@ -142,7 +142,7 @@ back what's unused. Runs that overlap take turns, so each gets bits of its own. 
 until its bits have left the file, so a run that's killed or can't save does no harm. Run
 `stet needs src/main.stet --fix` first, so that it may write the file.
 
-```stet
+```stet name=days_end
 import io
 import local/fairdraw { Bits, Pool }
 
@@ -215,7 +215,7 @@ With `take_bytes` in any program:
   needs room for up to twice their bytes beside the supply. The new supply counts `used()` from 0,
   and knows nothing of a draw that ran out, so finish that first.
 
-```stet
+```stet name=free_used
 fn free_used(edit bits: Bits) {
   bytes = bits.take_bytes(Int.max_value())
   last_few = replace(edit bits, Bits([])).into_unused()  // These didn't fill a byte.

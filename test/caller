@@ -25,10 +25,13 @@ complain() {
   exit 1
 }
 
-# Prints one of README.md's examples. The first is number 1.
+# Prints the block of README.md whose opening fence ends with name=NAME.
 example() {
-  awk -v wanted="$1" '/^```$/ { inside = 0 } inside; /^```stet$/ { inside = ++seen == wanted }' \
-    "$package/README.md"
+  awk -v wanted="name=$1" '
+    /^```/ { inside = $NF == wanted; found += inside; next }
+    inside
+    END { exit found != 1 }
+  ' "$package/README.md" || { echo "README.md should have one block named $1" >&2; exit 1; }
 }
 
 quietly stet new caller tool empty

@@ -1,8 +1,8 @@
 #!/bin/sh
-# README.md's third example is a day's play, from a file of random bytes.
+# README.md's day's end plays from a file of random bytes.
 . test/caller
 
-example 3 > src/main.stet
+example days_end > src/main.stet
 quietly stet needs src/main.stet --fix
 quietly stet build
 

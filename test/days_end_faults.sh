@@ -1,9 +1,9 @@
 #!/bin/sh
-# No bit may go into two results that anyone sees. So this runs README.md's third example, the day's
-# play, on a simulated machine, with another run or a fault at each of its file operations in turn.
+# No bit may go into two results that anyone sees. So this runs README.md's day's end on a simulated
+# machine, with another run or a fault at each of its file operations in turn.
 . test/caller
 
-example 3 > src/main.stet
+example days_end > src/main.stet
 quietly stet needs src/main.stet --fix
 
 cat > src/main.tests <<'STET'

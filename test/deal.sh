@@ -1,10 +1,10 @@
 #!/bin/sh
-# README.md's second example is `deal`, which has to cope with a long game and with a large deck.
+# README.md's `deal` has to cope with a long game and with a large deck.
 . test/caller
 
 {
   echo 'import local/fairdraw { Bits, Problem }'
-  example 2
+  example deal
   cat <<'STET'
 fn play(cards: Size, hands: Size) {
   var bits = Bits([]), deck = List.filled_by(cards, card => "{card}")
@@ -46,7 +46,7 @@ quietly tmp/main
 # A clock is too rough for most sizes, so here `deal` gets a supply that counts its work.
 {
   echo 'import local/fairdraw'
-  example 2
+  example deal
   cat <<'STET'
 // `read` counts a bit again whenever a repeat reads it. `start` is where the last shuffle ended.
 type Bits { real: fairdraw.Bits = fairdraw.Bits([]), start: Int = 0, read: Int = 0 }

@@ -1,10 +1,10 @@
 #!/bin/sh
-# README.md's fourth example frees a supply's used bits, which has to work on every platform.
+# README.md's `free_used` frees a supply's used bits, which has to work on every platform.
 . test/caller
 
 {
   echo 'import local/fairdraw { Bits }'
-  example 4
+  example free_used
   echo 'fn main() {}'
 } > src/main.stet
 
