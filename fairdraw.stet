@@ -38,15 +38,16 @@ Problem is Shown {
 // ran out was repeated until it succeeded, with no other request between. Then leave out the tries
 // that ran out, have each `take_bytes` ask for as many bytes as it got, and don't let `remaining()`
 // choose the calls.
-pub unique type Bits { tape: Tape = Tape.new(), unfinished: Draw? = none }
-  claim if @unfinished is some(draw) { draw.start <= @tape.position }
-  // A number below 1 reads no bits, so it has none to go back over.
-  claim if @unfinished is some(draw) and draw.request == :integer(1) {
-    draw.start == @tape.position
+pub unique type Bits { tape: Tape = Tape.new(), unfinished: UnfinishedRequest? = none }
+  claim if @unfinished is some(earlier) { earlier.start <= @tape.position }
+  // The law `bytes_are_draws` gives up on a draw by `below(1)`, so it needs to know that this never
+  // goes back, even as a repeat. That's true because a number below 1 reads no bits.
+  claim if @unfinished is some(earlier) and earlier.request == :integer(1) {
+    earlier.start == @tape.position
   }
 
-// A request, and the position of the first bit that it read.
-type Draw { request: Request, start: Size }
+// A request that's under way or has run out, and the position of the first bit that it read.
+type UnfinishedRequest { request: Request, start: Size }
 
 // Makes a supply from bytes, each of which is read from its highest bit to its lowest.
 pub fn Bits.new(bytes: [u8]) -> Bits {
@@ -121,8 +122,8 @@ pub fn Bits.take_bytes(edit self, limit: Int) -> List<u8> fails Problem {
 
   if limit < 0 { fail :impossible_size }
 
-  // Otherwise a repeat of a draw that ran out would go back, and read these bits again.
-  @finish()
+  // This gives up on any draw that ran out, whose repeat would go back and read these bits again.
+  @unfinished = none
   @tape.next_bytes(min(limit, @remaining() / 8))
 }
 
@@ -273,8 +274,8 @@ pub fn Bits.draw(edit self, edit pool: Pool, count: Int) -> List<Int> fails Prob
 // to leave those bits alone, since bits that a draw couldn't finish on are no longer fair: if a
 // number below 3 runs out on two bits, they were 11.
 fn Bits.begin(edit self, request: Request) {
-  if @unfinished is some(draw) and draw.request == request { @tape.rewind(draw.start) }
-  @unfinished = Draw { request, start: @tape.position }
+  if @unfinished is some(earlier) and earlier.request == request { @tape.rewind(earlier.start) }
+  @unfinished = UnfinishedRequest { request, start: @tape.position }
 }
 
 fn Bits.finish(edit self) { @unfinished = none }
@@ -359,8 +360,8 @@ fn has_repeats(numbers: [Int]) -> Bool { Set.of(numbers).size < numbers.size }
 
 // The bits that a request would be drawn from.
 internal spec fn Bits.supply_for(self, request: Request) -> [Bool] {
-  if @unfinished is some(draw) and draw.request == request {
-    @tape.bits()[draw.start..]
+  if @unfinished is some(earlier) and earlier.request == request {
+    @tape.bits()[earlier.start..]
   } else {
     @tape.rest()
   }
