@@ -1,7 +1,7 @@
 // The package's laws. fairdraw.stet proves that each call does what `drawn` says, and these say
 // that `drawn` is fair. It has no "pub module" line, so the package's users can't import it.
 
-import ./core/draws { is_subset }
+import ./core/draws { all_of_a_pool_is_a_shuffle, is_subset }
 import ./core/row { Natural }
 import ./core/rules { Count, DerangementSize, Request, drawn }
 import ./core/series { Call, Reply, replies }
@@ -11,8 +11,8 @@ import ./proofs/bytes { a_byte_is_one_draw }
 import ./proofs/costs { one_try_is_cheap, spent_after }
 import ./proofs/counting { equal_runs_give_equal_odds, odds_after, odds_of_an_integer }
 import ./proofs/dealing {
-  a_choice_has_its_places, all_of_a_pool_is_a_shuffle, choices_have_equal_odds, deals, dealt,
-  dealt_in_two_parts, dealt_is_drawn, places_in,
+  a_choice_has_its_places, choices_have_equal_odds, deals, dealt, dealt_in_two_parts,
+  dealt_is_drawn, places_in,
 }
 import ./proofs/independence { alike_replies_have_equal_odds, are_alike }
 import ./proofs/outcomes { permits, runs_for_an_outcome }

@@ -80,7 +80,8 @@ pub fn Bits.shuffle<T: Any>(edit self, edit items: [T]) fails Problem {
   claim terminates
 
   @begin(:shuffle(items.size))
-  swaps = draws.shuffle_swaps(edit @tape, items.size) else fail :out_of_bits
+  proof draws.all_of_a_pool_is_a_shuffle(items.size, [], @tape.rest())
+  swaps = draws.shuffle_swaps(edit @tape, items.size, items.size) else fail :out_of_bits
   @finish()
   proof orders.swaps_follow_positions(items, swaps)
   orders.apply_swaps(edit items, swaps)

@@ -84,7 +84,7 @@ pub fn Bits.draw(edit self, edit pool: Pool, count: Int) -> List<Int> fails Prob
   left = pool.remaining()
   if not (0 <= count <= left) { fail :impossible_size }
   @begin(:pool(left, count))
-  swaps = draws.pool_swaps(edit @tape, left, count) else fail :out_of_bits
+  swaps = draws.shuffle_swaps(edit @tape, left, count) else fail :out_of_bits
   @finish()
   proof orders.swaps_follow_positions(pool.positions(), swaps)
   pool.row.deal(swaps)

@@ -41,18 +41,24 @@ pub fn pick(edit tape: Tape, count: Count) -> i128? {
   }
 }
 
-// Picks the swaps of a Fisher-Yates shuffle.
-pub fn shuffle_swaps(edit tape: Tape, size: Size) -> List<Int>? {
-  require size <= 1 << 48
+// Picks the first count swaps of a Fisher-Yates shuffle of size items. That's a draw from a pool
+// with that many left, and with all the swaps it's a whole shuffle.
+pub fn shuffle_swaps(edit tape: Tape, size: Int, count: Int) -> List<Int>? {
+  require 0 <= count <= size
   claim tape.bits() == (old tape).bits() and tape.position >= old tape.position
-  claim if result is some(swaps) { are_swaps(swaps, size) } else { tape.position == tape.size }
-  claim follows_rules(:shuffle(size), old tape, tape, result)
+  claim if result is some(swaps) {
+    swaps.size == count and are_first_swaps(swaps, size)
+  } else {
+    tape.position == tape.size
+  }
+
+  claim follows_rules(:pool(size, count), old tape, tape, result)
   claim terminates
 
   var swaps = List<Int>()
-  for position in 0..size {
+  for position in 0..count {
     invariant swaps.size == position
-    invariant is_on_course(:shuffle(size), old tape, tape, swaps)
+    invariant is_on_course(:pool(size, count), old tape, tape, swaps)
 
     swaps.push(position + Int(try pick(edit tape, size - position)))
   }
@@ -60,28 +66,14 @@ pub fn shuffle_swaps(edit tape: Tape, size: Size) -> List<Int>? {
   swaps
 }
 
-// Picks the first few swaps of a shuffle, for a pool that has this many positions left.
-pub fn pool_swaps(edit tape: Tape, left: Int, count: Int) -> List<Int>? {
-  require 0 <= count <= left
-  claim tape.bits() == (old tape).bits() and tape.position >= old tape.position
-  claim if result is some(swaps) {
-    swaps.size == count and are_first_swaps(swaps, left)
-  } else {
-    tape.position == tape.size
-  }
+pub proof fn all_of_a_pool_is_a_shuffle(size: Size, swaps: [Int], bits: [Bool]) {
+  require swaps.size <= size
+  claim drawn_after(:pool(size, size), swaps, bits) == drawn_after(:shuffle(size), swaps, bits)
+  decreases size - swaps.size
 
-  claim follows_rules(:pool(left, count), old tape, tape, result)
-  claim terminates
-
-  var swaps = List<Int>()
-  for place in 0..count {
-    invariant swaps.size == place
-    invariant is_on_course(:pool(left, count), old tape, tape, swaps)
-
-    swaps.push(place + Int(try pick(edit tape, left - place)))
-  }
-
-  swaps
+  if swaps.size == size { return }
+  pick = picked(size - swaps.size, 1, 0, bits) else return
+  all_of_a_pool_is_a_shuffle(size, swaps + [swaps.size + pick.value], pick.rest)
 }
 
 // Picks the swaps of a shuffle that moves every item. It starts again as soon as an item would stay

@@ -110,16 +110,6 @@ pub proof fn dealt_in_two_parts(row: [Int], first: Int, more: Int, bits: [Bool])
   }
 }
 
-pub proof fn all_of_a_pool_is_a_shuffle(size: Size, swaps: [Int], bits: [Bool]) {
-  require swaps.size <= size
-  claim drawn_after(:pool(size, size), swaps, bits) == drawn_after(:shuffle(size), swaps, bits)
-  decreases size - swaps.size
-
-  if swaps.size == size { return }
-  pick = picked(size - swaps.size, 1, 0, bits) else return
-  all_of_a_pool_is_a_shuffle(size, swaps + [swaps.size + pick.value], pick.rest)
-}
-
 // The places in a row that some positions are at.
 pub spec fn places_in(row: [Int], chosen: [Int]) -> [Int] {
   chosen.map(position => row.find(position) else row.size)
