@@ -2,8 +2,7 @@
 // that `drawn` is fair. It has no "pub module" line, so the package's users can't import it.
 
 import ./core/draws { all_of_a_pool_is_a_shuffle, is_subset }
-import ./core/row { Natural }
-import ./core/rules { Count, DerangementSize, Request, drawn }
+import ./core/rules { Count, DerangementSize, Natural, Request, drawn }
 import ./core/series { Call, Reply, replies }
 import ./core/tape { unpacked }
 import ./fairdraw { Bits, Pool }

@@ -79,7 +79,6 @@ pub proof fn all_of_a_pool_is_a_shuffle(size: Size, swaps: [Int], bits: [Bool]) 
 // Picks the swaps of a shuffle that moves every item. It starts again as soon as an item would stay
 // where it is, since picking again for that position alone would favor some derangements.
 pub fn derangement_swaps(edit tape: Tape, size: DerangementSize) -> List<Int>? {
-  require size <= 1 << 48
   claim tape.bits() == (old tape).bits() and tape.position >= old tape.position
   claim if result is some(swaps) {
     are_swaps(swaps, size) and move_everything(swaps)

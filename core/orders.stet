@@ -11,13 +11,14 @@ pub fn apply_swaps<T: Any>(edit items: [T], swaps: [Int]) {
   for position, other in swaps { items.swap(position, other) }
 }
 
-pub spec fn are_swaps(swaps: [Int], size: Int) -> Bool {
-  swaps.size == size and every position, other in swaps { position <= other < size }
-}
-
-// The same, for a shuffle that may stop early.
+// Whether a shuffle of this many items could begin with these swaps.
 pub spec fn are_first_swaps(swaps: [Int], size: Int) -> Bool {
   swaps.size <= size and every position, other in swaps { position <= other < size }
+}
+
+// Whether they're the swaps of a whole shuffle.
+pub spec fn are_swaps(swaps: [Int], size: Int) -> Bool {
+  swaps.size == size and are_first_swaps(swaps, size)
 }
 
 // Whether each position that's swapped with itself had already lost its own item.
@@ -69,8 +70,7 @@ pub proof fn swaps_follow_positions<T: Exact>(items: [T], swaps: [Int]) {
 }
 
 pub proof fn no_position_is_kept(swaps: [Int], size: Int) {
-  require swaps.size <= size, move_everything(swaps)
-  require every position, other in swaps { position <= other < size }
+  require are_first_swaps(swaps, size), move_everything(swaps)
 
   spec from = swapped_by(range_list(0, size), swaps)
   claim every at in 0..swaps.size { from[at] != at }

@@ -3,9 +3,7 @@
 must not panic
 
 import ./orders { are_first_swaps, swapped_by }
-import ./rules { taken_out, without_place }
-
-pub type Natural = Int where 0 <= it <= Int.max_value()
+import ./rules { Natural, taken_out, without_place }
 
 // Each position from 0 to size - 1 has a slot. The row is the slots from `front` on, and the slots
 // before it hold the positions that have left. A position begins in the slot of its own number, so

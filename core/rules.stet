@@ -7,6 +7,9 @@ import ./orders { sources, swapped_by }
 pub type Count = i128 where 1 <= it <= 1 << 64
 pub type DerangementSize = Size where it != 1
 
+// The size of a population or a pool, which may be too large for a Size.
+pub type Natural = Int where 0 <= it <= Int.max_value()
+
 // All that a draw's use of the bits depends on. A subset has its population, and then its size.
 // A draw from a pool has the number that are left, and then its count.
 pub type Request =

@@ -5,8 +5,7 @@
 // are right, and d goes down. So (c + 1) × … × m × d! runs remain, and at the start d is c.
 
 import ../core/draws { count_below, is_subset, one_higher, sorted_is_filtered }
-import ../core/row { Natural }
-import ../core/rules { Request, members, steps }
+import ../core/rules { Natural, Request, members, steps }
 import ./counting { runs, runs_below }
 
 pub proof fn runs_for_a_subset(population: Natural, count: Natural, subset: [Int]) {
