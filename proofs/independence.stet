@@ -7,7 +7,7 @@ import ../core/rules { Request, drawn }
 import ../core/series { Call, Reply, is_repeated, replies }
 import ./counting { equal_runs_give_equal_odds, odds_after }
 import ./outcomes { permits, runs_for_an_outcome }
-import ./reading { draw_with_more_bits, rest_only_shrinks }
+import ./reading { draw_with_more_bits, rest_is_a_suffix }
 import ./rolls { starting_with, strings }
 
 // Whether two replies to a request are the same, but for which permitted outcome was drawn.
@@ -114,7 +114,7 @@ proof fn odds_after_a_draw(
     )
   } else {
     prove every bits in strings(length) { replies(calls, held, bits) != seen } by {
-      rest_only_shrinks(request, [], bits[..size])
+      rest_is_a_suffix(request, [], bits[..size])
     }
   }
 }

@@ -20,7 +20,7 @@ pub proof fn draw_with_more_bits(request: Request, choices: [Int], bits: [Bool],
   if picked(count, 1, 0, bits) is some(pick) {
     draw_with_more_bits(request, with_pick(request, choices, pick.value), pick.rest, more)
   } else if picked(count, 1, 0, bits + more) is some(pick) {
-    rest_only_shrinks(request, with_pick(request, choices, pick.value), pick.rest)
+    rest_is_a_suffix(request, with_pick(request, choices, pick.value), pick.rest)
   }
 }
 
@@ -43,10 +43,6 @@ proof fn pick_with_more_bits(count: Int, range: Int, value: Int, bits: [Bool], m
   } else if bits.first() is some(bit) {
     pick_with_more_bits(count, 2 * range, 2 * value + if bit { 1 } else { 0 }, bits[1..], more)
   }
-}
-
-pub proof fn rest_only_shrinks(request: Request, choices: [Int], bits: [Bool]) {
-  claim if drawn_after(request, choices, bits) is some(found) { found.rest.size <= bits.size }
 }
 
 pub proof fn rest_is_a_suffix(request: Request, choices: [Int], bits: [Bool]) {
