@@ -1,37 +1,54 @@
 # fairdraw
-Turns random bits that you supply into bounded integers, shuffles, derangements, subsets and draws
-from a pool. If the bits are fair and independent, every outcome is exactly equally likely. The same
-bits and calls give the same results on any machine, so a card game can replay a hand, and anyone
-can check an auditor's sample. "Replaying" gives the conditions.
+This Stet package turns random bits that you supply into bounded integers, shuffles, derangements,
+subsets and draws from a pool. If the bits are fair and independent, every outcome is exactly
+equally likely. The same bits and calls give the same results on any machine, so a card game can
+replay a hand, and anyone can check an auditor's sample. "Replaying" gives the conditions.
 
-Add it to a Stet project with `stet add PATH/TO/THIS/FOLDER local/fairdraw`, and then:
+## A first program
+Make a project, and add the package to it:
+
+```sh
+stet new game tool empty
+cd game
+stet add PATH/TO/THIS/FOLDER local/fairdraw
+```
+
+Put this in src/main.stet:
 
 ```stet name=first_draws
-import local/fairdraw { Bits, Pool }
+import local/fairdraw { Bits }
 
 fn main() {
-  bytes = Random.bytes(64)  // A replay needs these, and the rest of what "Replaying" lists.
-  var bits = Bits(bytes)
-  die = bits.between(1, 6)
+  var bits = Bits([0x9e, 0x37, 0x79, 0xb9, 0x7f, 0x4a, 0x7c, 0x15])
+  Console.print("The die shows {bits.between(1, 6)}")
 
   var players = ["Ann", "Bo", "Cy", "Di"]
   bits.shuffle(edit players)
+  Console.print("The order of play is {players.join(", ")}")
 
-  invoices = bits.subset_positions(1_000_000, 3)
-
-  var deck = Pool(52)
-
-  // allow(lost-edit): the deck isn't kept after this game.
-  deck.take_out([0, 13])  // These two are already on the table.
-  hand = bits.draw(edit deck, 5)
-  deck.put_back(hand.first_items(2))  // The discards can be drawn again.
-  replacements = bits.draw(edit deck, 2)
-
-  Console.print("{die} {players} {invoices} {hand} {replacements}, from {bits.used()} bits")
+  Console.print("The invoices to audit are {bits.subset_positions(1000, 3)}")
+  Console.print("That took {bits.used()} bits")
 }
 ```
 
-demo/main.stet is a longer program, which replays its draws if you give it the bits that it printed.
+Then `stet run` prints:
+
+```text name=first_draws_output
+The die shows 5
+The order of play is Di, Bo, Cy, Ann
+The invoices to audit are [383, 622, 887]
+That took 40 bits
+```
+
+Its bytes are fixed, so it always prints the same. For real draws, use fresh ones, such as
+`Random.bytes(64)`. demo/main.stet is a longer program that does so, and it replays its draws if you
+give it the bits that it printed.
+
+That the draws are fair is proved. That machines agree, and how fast the draws are, is only tested.
+"What's proved" and "What's only tested", at the end of this page, have the full lists.
+
+## Calls on a supply
+A `Bits` is a supply of bits, which draws use up from the front.
 
 | Call | What it does |
 |-|-|
@@ -57,6 +74,15 @@ repeats. Drawing some and then more gives the same positions, from as many bits,
 at once, provided you repeat any draw that runs out. A pool belongs to no supply, and only `draw`
 uses bits.
 
+```stet name=play_a_hand
+fn play_a_hand(edit bits: Bits, edit deck: Pool) -> List<Int> {
+  deck.take_out([0, 13])  // These two are already on the table.
+  hand = bits.draw(edit deck, 5)
+  deck.put_back(hand.first_items(2))  // The discards can be drawn again.
+  hand.last_items(3) + bits.draw(edit deck, 2)
+}
+```
+
 | Call | What it does |
 |-|-|
 | `Pool(size)` | Makes a pool of the positions from 0 to `size - 1`, for any size from 0 to the largest Int. |
@@ -73,10 +99,11 @@ there were bits for part of a draw.
 Storing a pool, as in a record or a list, moves it, and a program that then uses its old name
 doesn't compile. Write `copy pool` if you want a separate pool, which can deal the same positions.
 - **Generic calls that copy their items copy pools too,** such as `List.filled`, `filter`, `extend`
-  and `subset`, and so does editing a Frozen that's shared. For a pool at each table, make each one:
-  `List.filled_by(4, _ => Pool(52))`.
+  and `subset`, and so does editing a Frozen that's shared. Each counts as asking for a copy. For a
+  pool at each table, make each one: `List.filled_by(4, _ => Pool(52))`.
 - **`stet check` warns of a `lost-edit`** where a function changes a pool of its own, and doesn't
-  store or return it. If you're done with that pool, allow it, as the examples here do.
+  store or return it. The warning is the price of stopping automatic copies, and it stops no build.
+  If you're done with that pool, write `// allow(lost-edit): why` on the line.
 
 To rebuild a pool without the old bits, make a new one of the same size. Then take out what was
 drawn or taken out, and put back what was put back, all in the order that it happened. Another order
@@ -110,10 +137,14 @@ fn deal(edit bits: Bits, edit deck: [Text]) {
 }
 ```
 
-If you ask for something else instead, that draw starts after the bits that ran out. They're known
-to be bits that a draw couldn't finish on, so they're no longer fair. For the same reason, don't put
-them in a new supply for a different request. A draw from a pool is repeated by one with the same
-count and the same number left, from any pool, and by no other kind of draw.
+A repeat has to be of the same kind and sizes, though its items may differ. A draw from a pool is
+repeated by one with the same count and the same number left, from any pool, and by no other kind of
+draw. So if drawing 5 runs out, drawing 2 and then 3 isn't a repeat, and may give other positions.
+
+Any other possible request gives up on the draw, even one that needs no bits or gets no bytes. It
+starts after the bits that ran out, and those are never handed back. They're known to be bits that a
+draw couldn't finish on, so they're no longer fair. For the same reason, don't put them in a new
+supply for a different request.
 
 ### Replaying
 A supply doesn't give back the bits that it has used, so keep all that you add, in order. `deal`
@@ -123,13 +154,15 @@ A replay always gets the same results if it makes the same calls in the same ord
 items and pools, and adds the same bits at the same points. That includes the calls that ran out.
 
 It can instead have all the bits from the start, if all of these hold:
-1. **You repeated every draw that ran out,** until it succeeded. Any other possible request to the
-   supply in between gives up on the draw, even one for no bytes, and so does replacing the supply.
+1. **You repeated every draw that ran out,** until it succeeded. In between, you made no other
+   possible request to the supply, even for no bytes, and you didn't replace the supply.
 2. **The replay leaves out the tries that ran out,** and makes just the one that succeeded.
 3. **Each request for bytes asks for as many as it got.** One that fell short of its limit would
    otherwise get more, and change all that follows.
 4. **All else is the same:** the calls and their order, the items and their order, and each pool's
    size and history. `remaining()` will be larger, so don't let it choose the calls.
+
+If one doesn't hold, the replay's draws are still fair, but they may differ from yours.
 
 ## Handing back bytes
 `take_bytes(limit)` gives the bits that come next, eight to a byte, with the first in the highest
@@ -137,6 +170,10 @@ place. They count as used, and the supply stays open. If it can't meet the limit
 bytes, or none, and that isn't running out. `Int.max_value()` asks for everything, and a negative
 limit fails with `:impossible_size`. The time depends only on how many bytes you get.
 
+**Up to seven bits stay behind,** since padding them to a byte wouldn't be fair. You can still draw
+from them, add to them, or get them from `into_unused`.
+
+### The day's end
 This gives each card table its own share of a file of random bytes, and at the end of the day writes
 back what's unused. Runs that overlap take turns, so each gets bits of its own. Nothing is shown
 until its bits have left the file, so a run that's killed or can't save does no harm. Run
@@ -190,14 +227,6 @@ as on another machine or by a hard link. So never restore or copy the file, and 
 fresh bytes. Only programs on the same machine that use `io.update` take turns, so refill it in that
 way too. And anyone who can read the file can work out the hands.
 
-With `take_bytes` in any program:
-- **Up to seven bits stay behind,** since padding them to a byte wouldn't be fair. You can still draw
-  from them, add to them, or get them from `into_unused`.
-- **Asking for bytes gives up on a draw that ran out,** even if you get none, unless the request is
-  refused. So repeat that first. The bits that it ran out on are never handed back.
-- **A request that fell short would have got more** if later bits had been added sooner. That's one
-  of the things that a replay has to allow for, under "Replaying".
-
 ## Memory
 - **A subset has no size limit.** `subset_positions(1 << 40, 1 << 40)` needs no bits, and fills
   memory until the program ends. If `count` comes from outside, check it against a limit of your own.
@@ -243,11 +272,12 @@ This is enough to repeat a draw in another language, and it won't change. Positi
   remove it. **Putting back** puts each in turn at the front of the row.
 
 ## What's proved
-fairdraw.stet proves that every call follows the rules in core/rules.stet, and proved.stet has the
-laws about those rules. "Equally likely" means that, among all the strings of bits of any one length,
-each outcome comes from as many as any other. So a short supply is as fair as a long one.
+The claims in api/ prove that every call follows the rules in core/rules.stet. proved.stet has the
+laws about those rules, in the order of this list. "Equally likely" means that, among all the
+strings of bits of any one length, each outcome comes from as many as any other. So a short supply
+is as fair as a long one.
 
-Fairness:
+### Fairness
 - **Every permitted outcome is equally likely,** for integers, shuffles, derangements and subsets.
   So is every ordered choice from a pool, whatever was drawn, taken out or put back before.
 - **Every permitted outcome can come out,** at every size, once there are ⌈log2(n)⌉ bits for each
@@ -257,7 +287,7 @@ Fairness:
   and how many bits each left. You may add bits between them, and repeat a draw or give up on it.
 - **Fair bytes give fair bits.** Each byte gives its own eight bits, from the highest.
 
-Results:
+### Results
 - **You only get a permitted outcome.** A number is in its range, a shuffle keeps each item once, a
   derangement also moves each one, and a subset has just the size that you asked for, with no
   position twice.
@@ -273,7 +303,7 @@ Results:
 - **A request is refused just when it's impossible,** and then the supply and any pool are
   unchanged. A draw that runs out leaves the items or the pool alone, and only a repeat gets its bits.
 
-Bits that are handed back:
+### Bits that are handed back
 - **They had no part in any draw,** even one that ran out. `remaining()` counts just those that
   `into_unused` would give.
 - **`take_bytes` gives the next unused bits, in order.** You get all the whole bytes that there are,
@@ -281,28 +311,23 @@ Bits that are handed back:
 - **Those bytes are what draws would have read.** Each is what `below(256)` would have given, after
   giving up on any draw that ran out. So they're fair, and independent of your draws.
 
-Cost:
+### Cost
 - **The expected cost is modest.** An integer, a shuffle, a subset or a draw from a pool takes on
   average at most ⌈log2(n)⌉ + 1 bits for each pick below n, and a derangement at most three times a
   shuffle's bound. That counts the bits of draws that run out.
 - **Every draw ends, and no call panics,** short of running out of memory.
 
-Where the proofs stop:
+### Where the proofs stop
 - **Your bits have to be fair, independent and not used before.** The laws are about one supply and
   the pool that you pass. They don't stop two supplies from being given the same bytes, as when two
   programs read one file at once, or a copy of a pool from dealing the same positions.
-- **It can matter when you add bits.** After you give up on a draw that ran out, or a request for
-  bytes falls short of its limit, later draws are still fair. But they may differ from those that
-  you'd have got with all the bits there from the start.
-- **A repeat has to be of the same kind and sizes,** though its items may differ. So if drawing 5
-  from a pool runs out, drawing 2 and then 3 gives up on it, and may give other positions.
 - **Independence is proved directly for `between`, `shuffle`, `derange`, `subset_positions` and
   draws from a fresh pool,** with `add_bools` between them. The other ways to draw, add or take bits
   are each proved to match one of those.
 - **The calls that take items are proved for the item types that this package uses.** They treat
   every type alike, since they never look at an item.
 
-These are only tested:
+## What's only tested
 - **That the rules are the ones in "How each draw is made".** Draws are compared with a plain model
   for hundreds of items, and with recorded draws from a separate program: 52 cards in full, and
   lists and samples of up to 70,000, and pools of up to the largest size, by their hashes.
