@@ -42,8 +42,9 @@ pub fn pick(edit tape: Tape, count: Count) -> i128? {
 }
 
 // Picks the first count swaps of a Fisher-Yates shuffle of size items. That's a draw from a pool
-// with that many left, and with all the swaps it's a whole shuffle.
-pub fn shuffle_swaps(edit tape: Tape, size: Int, count: Int) -> List<Int>? {
+// with that many left, and with all the swaps it's a whole shuffle. It's inline because shuffles
+// were 7% slower when they shared their machine code with a pool's draws.
+pub inline fn shuffle_swaps(edit tape: Tape, size: Int, count: Int) -> List<Int>? {
   require 0 <= count <= size
   claim tape.bits() == (old tape).bits() and tape.position >= old tape.position
   claim if result is some(swaps) {
