@@ -72,7 +72,7 @@ bits. A draw that fails leaves your items as they were.
 A pool remembers what has left it, so you can deal a few cards at a time, or add to a sample with no
 repeats. Drawing some and then more gives the same positions, from as many bits, as drawing them all
 at once, provided you repeat any draw that runs out. A pool belongs to no supply, and only `draw`
-uses bits.
+uses bits. Import `Pool` along with `Bits`. This plays a hand from a new `Pool(52)`:
 
 ```stet name=play_a_hand
 fn play_a_hand(edit bits: Bits, edit deck: Pool) -> List<Int> {
